@@ -1,0 +1,19 @@
+# Notes
+
+## Open questions
+- **What should a spare code decode to?** The spec says that decoding always gives a valid value,
+  but a budget seldom has exactly as many bit patterns as there are values. The encoder never writes
+  a spare one, so it means damaged data, and `decode` refuses it. `decode_lossy` turns any integer
+  into a valid value, for callers who would rather carry on.
+- **Can a code be wider than 64 bits?** The spec says "integer codes". They are u64s, so a larger
+  budget is refused. That is only felt with long lists of proportions.
+
+## Rules that must always hold
+1. What I decode is valid: a direction or a rotation has unit length, and proportions are whole
+   shares that add up exactly to the total.
+2. A code never takes more bits than I allowed.
+3. I get the closest of the neighboring codes, so a value that is packed again doesn't drift.
+4. A rotation gets the same code whether I write it as q or as -q.
+5. The six axis directions and the identity rotation come back exactly.
+6. If I name a tolerance, no value comes back further off than that.
+7. A report gives the true worst error in my data.
