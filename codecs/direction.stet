@@ -1,0 +1,101 @@
+// Packs a direction as the nearest whole point on an octahedron.
+
+must only panic explicitly
+
+import vectors { Vec3, vec3 }
+import ../grids/octahedron { Point, Radius }
+import ./budget { Bits, bits_for, check_budget, last_fitting }
+import ./problems { BadSetup, BadValue, UnusedCode }
+
+pub type DirectionCodec { radius: Radius }
+
+// Returns the finest codec whose codes fit in `bits`, which can be from 3 to 64.
+pub fn DirectionCodec.with_bits(bits: Int) -> DirectionCodec fails BadSetup {
+  claim succeeds == (3 <= bits <= 64)
+  claim if succeeds { result.bits() <= bits }
+
+  check_budget(bits, octahedron.point_count(1))
+  radius = last_fitting(1, octahedron.max_radius, r => bits_for(octahedron.point_count(r)) <= bits)
+  DirectionCodec { radius }
+}
+
+// The codes run from 0 to one less than this.
+pub fn DirectionCodec.code_count(self) -> u64 { octahedron.point_count(@radius) }
+
+// The width of a code. Passing it to `with_bits` gives this codec again.
+pub fn DirectionCodec.bits(self) -> Bits { bits_for(@code_count()) }
+
+// Returns the code of the closest direction. The vector can have any length but zero.
+pub fn DirectionCodec.encode(self, direction: Vec3<F64>) -> u64 fails BadValue {
+  claim if succeeds { result < @code_count() and result < 1 << @bits() }
+
+  Vec3 { x, y, z } = direction
+  if not (x.is_finite() and y.is_finite() and z.is_finite()) { fail :not_finite }
+  largest = max(x.abs(), max(y.abs(), z.abs()))
+  if largest == 0.0 { fail :all_zero }
+
+  // The grid is the same in every octant, so the search is made in the positive one. Dividing by
+  // the largest component keeps the sums there from overflowing.
+  nearest = nearest_point(direction.map(part => part.abs() / largest), @radius)
+  point = Point {
+    x: if x < 0.0 { -nearest.x } else { nearest.x },
+    y: if y < 0.0 { -nearest.y } else { nearest.y },
+    z: if z < 0.0 { -nearest.z } else { nearest.z },
+  }
+
+  octahedron.code_of(point, @radius)
+}
+
+// Returns the unit vector that a code stands for.
+pub fn DirectionCodec.decode(self, code: u64) -> Vec3<F64> fails UnusedCode {
+  claim succeeds == (code < @code_count())
+  claim if succeeds { is_unit(result) }
+
+  if code >= @code_count() { fail UnusedCode { code, code_count: @code_count() } }
+  unit_vector(octahedron.point_at(code, @radius))
+}
+
+pub spec fn is_unit(v: Vec3<F64>) -> Bool {
+  (v.x * v.x + v.y * v.y + v.z * v.z - 1.0).abs() <= 1e-14
+}
+
+// Scales a direction with no negative component onto the octahedron, and tests the corners of the
+// cell that it lands in.
+fn nearest_point(direction: Vec3<F64>, radius: Radius) -> Point {
+  claim octahedron.is_on_surface(result, radius)
+
+  target = direction.scale(F64(radius) / (direction.x + direction.y + direction.z))
+  low_x = target.x.to_int(0, radius) else panic("the target is on the octahedron")
+  low_y = target.y.to_int(0, radius - low_x) else panic("the target is on the octahedron")
+
+  var best = Point { x: low_x, y: low_y, z: radius - low_x - low_y }
+  var best_miss = miss(target, best)
+  for corner in 1..4 {
+    (x, y) = (low_x + corner % 2, low_y + corner / 2)
+    candidate = Point { x, y, z: radius - x - y }
+    candidate_miss = miss(target, candidate)
+    if candidate.z >= 0 and candidate_miss < best_miss {
+      (best, best_miss) = (candidate, candidate_miss)
+    }
+  }
+
+  best
+}
+
+// The squared distance from the target to the line through a point, which grows with the angle
+// between them. A dot product would round to 1 for every corner of a fine grid.
+fn miss(target: Vec3<F64>, point: Point) -> F64 {
+  line = vec3(F64(point.x), F64(point.y), F64(point.z))
+  line.cross(target - line).length_squared() / line.length_squared()
+}
+
+fn unit_vector(point: Point) -> Vec3<F64> {
+  proved require 1 <= point.x.abs() + point.y.abs() + point.z.abs() <= octahedron.max_radius
+  claim is_unit(result)
+
+  (x, y, z) = (F64(point.x), F64(point.y), F64(point.z))
+  length = (x * x + y * y + z * z).sqrt()
+
+  // Multiplying by 1 / length would be quicker, but then an axis wouldn't come out as exactly 1.
+  vec3(x / length, y / length, z / length)
+}

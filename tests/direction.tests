@@ -1,0 +1,86 @@
+import packed_units { DirectionCodec, UnusedCode }
+import random
+import vectors { Vec3, vec3 }
+import extra/space { angle_between }
+
+type Budget = Int where 3 <= it <= 64
+
+fn random_direction(edit rng: random.Rng) -> Vec3<F64> {
+  // Some components are zero, tiny or tied, which puts the direction on or near an edge.
+  part = [0.0, 1.0, -1.0, 1e-9, rng.normal(), rng.normal(), rng.normal(), rng.normal()]
+  var parts = [part[rng.below(8)], part[rng.below(8)], rng.normal()]
+  rng.shuffle(edit parts)
+  vec3(parts[0], parts[1], parts[2])
+}
+
+test "a budget is from 3 to 64 bits" {
+  expect DirectionCodec.with_bits(each(Int.min_value(), 0, 2)) fails :too_few_bits(3)
+  expect DirectionCodec.with_bits(65) fails :too_many_bits
+  expect DirectionCodec.with_bits(3).code_count() == 6
+  expect DirectionCodec.with_bits(16).code_count() == 64_518
+}
+
+test "the width of its codes is enough to rebuild a codec" {
+  codec = DirectionCodec.with_bits(each(3..=64))
+  expect DirectionCodec.with_bits(codec.bits()).code_count() == codec.code_count()
+}
+
+test "the axes survive exactly, at every budget" {
+  codec = DirectionCodec.with_bits(each(3..=64))
+  for one in [1.0, -1.0] {
+    for axis in [vec3(one, 0.0, 0.0), vec3(0.0, one, 0.0), vec3(0.0, 0.0, one)] {
+      expect codec.decode(codec.encode(axis)) == axis
+    }
+  }
+}
+
+test "no code at all is closer than the one that's picked" (seed: u32) {
+  codec = DirectionCodec.with_bits(each(3, 5, 6, 7, 9))
+  var rng = random.new(seed)
+  all = List.filled_by(Int(codec.code_count()), code => codec.decode(u64(code)))
+  for _ in 0..10 {
+    direction = random_direction(edit rng)
+    picked = codec.decode(codec.encode(direction))
+    expect all.all(other => other.dot(direction) <= picked.dot(direction) + 1e-14)
+  }
+}
+
+test "on a fine grid, no code nearby is closer" (bits: Budget, seed: u32) {
+  codec = DirectionCodec.with_bits(bits)
+  var rng = random.new(seed)
+  direction = random_direction(edit rng)
+  picked = angle_between(direction, codec.decode(codec.encode(direction)))
+  reach = direction.length() * picked * 2.0
+  for _ in 0..30 {
+    nearby = direction + vec3(rng.normal(), rng.normal(), rng.normal()).scale(reach)
+    expect picked <= angle_between(direction, codec.decode(codec.encode(nearby))) + 1e-15
+  }
+}
+
+test "a decoded direction has unit length, and gets its code again" (bits: Budget, number: u64) {
+  codec = DirectionCodec.with_bits(bits)
+  code = number % codec.code_count()
+  expect codec.decode(code).length().is_near(1.0, 1e-15)
+  expect codec.encode(codec.decode(code)) == code
+}
+
+test "the length of a vector doesn't matter, however extreme" {
+  codec = DirectionCodec.with_bits(each(8, 32, 64))
+  scale = each(F64.from_bits(1), 1e-200, 3.0, F64.max_value() / 2.0)
+  expect codec.encode(vec3(2.0, -1.0, 2.0).scale(scale)) == codec.encode(vec3(2.0, -1.0, 2.0))
+}
+
+test "only a vector with no direction is refused" (bits: Budget, x: F64, y: F64, z: F64) {
+  codec = DirectionCodec.with_bits(bits)
+  if [x, y, z].any(part => not part.is_finite()) {
+    expect codec.encode(vec3(x, y, z)) fails :not_finite
+  } else if [x, y, z].all(part => part == 0.0) {
+    expect codec.encode(vec3(x, y, z)) fails :all_zero
+  } else {
+    expect codec.encode(vec3(x, y, z)) < codec.code_count()
+  }
+}
+
+test "a spare code is refused" {
+  expect DirectionCodec.with_bits(3).decode(6) fails UnusedCode { code: 6, code_count: 6 }
+}
