@@ -4,11 +4,13 @@ pub module
 
 import ./codecs/direction
 import ./codecs/problems
+import ./codecs/rotation
 import ./codecs/budget
 
 pub type Bits = budget.Bits
 
 pub type DirectionCodec = direction.DirectionCodec
+pub type RotationCodec = rotation.RotationCodec
 
 pub type BadSetup = problems.BadSetup
 pub type BadValue = problems.BadValue

@@ -1,0 +1,164 @@
+// Packs a rotation by dropping its quaternion's largest component.
+//
+// The other three are kept as fractions of the dropped one, which puts the quaternion on the
+// surface of a hypercube. Keeping them as they are would leave codes whose squares add up to more
+// than one.
+
+must only panic explicitly
+
+import extra/space { Quat }
+import ../grids/hypercube { Axis, Point, Radius }
+import ./budget { Bits, bits_for, check_budget, last_fitting }
+import ./problems { BadSetup, BadValue, UnusedCode }
+
+pub type RotationCodec { radius: Radius }
+
+// Returns the finest codec whose codes fit in `bits`, which can be from 6 to 64.
+pub fn RotationCodec.with_bits(bits: Int) -> RotationCodec fails BadSetup {
+  claim succeeds == (6 <= bits <= 64)
+  claim if succeeds { result.bits() <= bits }
+
+  check_budget(bits, hypercube.code_count(1))
+  radius = last_fitting(1, hypercube.max_radius, r => bits_for(hypercube.code_count(r)) <= bits)
+  RotationCodec { radius }
+}
+
+// The codes run from 0 to one less than this.
+pub fn RotationCodec.code_count(self) -> u64 { hypercube.code_count(@radius) }
+
+// The width of a code. Passing it to `with_bits` gives this codec again.
+pub fn RotationCodec.bits(self) -> Bits { bits_for(@code_count()) }
+
+// Returns the code of the closest rotation. The quaternion can have any length but zero.
+pub fn RotationCodec.encode(self, rotation: Quat<F64>) -> u64 fails BadValue {
+  claim never panics
+  claim succeeds == is_rotation(rotation)
+  claim if succeeds { result < @code_count() and result < 1 << @bits() }
+
+  [x, y, z, w] = rotation.parts
+  if not (x.is_finite() and y.is_finite() and z.is_finite() and w.is_finite()) { fail :not_finite }
+  if x == 0.0 and y == 0.0 and z == 0.0 and w == 0.0 { fail :all_zero }
+
+  // The search never sees the signs, so q and -q get opposite points, which share a code.
+  nearest = nearest_point(x.abs(), y.abs(), z.abs(), w.abs(), @radius)
+  point = Point {
+    x: with_sign(nearest.x, x),
+    y: with_sign(nearest.y, y),
+    z: with_sign(nearest.z, z),
+    w: with_sign(nearest.w, w),
+  }
+
+  hypercube.code_of(point, @radius)
+}
+
+// Returns the unit quaternion that a code stands for. Its largest component is positive.
+pub fn RotationCodec.decode(self, code: u64) -> Quat<F64> fails UnusedCode {
+  claim succeeds == (code < @code_count())
+  claim if succeeds { is_unit(result) }
+
+  if code >= @code_count() { fail UnusedCode { code, code_count: @code_count() } }
+  unit_quaternion(hypercube.point_at(code, @radius))
+}
+
+pub spec fn is_rotation(q: Quat<F64>) -> Bool {
+  [x, y, z, w] = q.parts
+  x.is_finite()
+    and y.is_finite()
+    and z.is_finite()
+    and w.is_finite()
+    and (x != 0.0 or y != 0.0 or z != 0.0 or w != 0.0)
+}
+
+pub spec fn is_unit(q: Quat<F64>) -> Bool {
+  [x, y, z, w] = q.parts
+  (x * x + y * y + z * z + w * w - 1.0).abs() <= 1e-14
+}
+
+pub proof fn both_forms_share_a_code(codec: RotationCodec, x: F64, y: F64, z: F64, w: F64) {
+  require is_rotation(Quat { parts: [x, y, z, w] })
+  claim codec.encode(Quat { parts: [x, y, z, w] }) == codec.encode(Quat { parts: [-x, -y, -z, -w] })
+}
+
+fn with_sign(size: Size, sign: F64) -> Int {
+  if sign < 0.0 { -size } else if sign > 0.0 { size } else { 0 }
+}
+
+// Drops the largest of four components, none of them negative, and finds the other three's place.
+fn nearest_point(x: F64, y: F64, z: F64, w: F64, radius: Radius) -> Point {
+  proved require is_rotation(Quat { parts: [x, y, z, w] }), x >= 0.0, y >= 0.0, z >= 0.0, w >= 0.0
+
+  if x >= y and x >= z and x >= w {
+    [a, b, c] = nearest_in_face([y, z, w], x, radius)
+    Point { x: radius, y: a, z: b, w: c }
+  } else if y >= z and y >= w {
+    [a, b, c] = nearest_in_face([x, z, w], y, radius)
+    Point { x: a, y: radius, z: b, w: c }
+  } else if z >= w {
+    [a, b, c] = nearest_in_face([x, y, w], z, radius)
+    Point { x: a, y: b, z: radius, w: c }
+  } else {
+    [a, b, c] = nearest_in_face([x, y, z], w, radius)
+    Point { x: a, y: b, z: c, w: radius }
+  }
+}
+
+// Tests the eight corners of the cell that the kept components land in.
+fn nearest_in_face(kept: [F64; 3], dropped: F64, radius: Radius) -> [Int; 3] {
+  proved require 0.0 < dropped, dropped.is_finite(), every part in kept { 0.0 <= part <= dropped }
+  claim 0 <= result[0] <= radius and 0 <= result[1] <= radius and 0 <= result[2] <= radius
+
+  target = [
+    position_of(kept[0], dropped, radius),
+    position_of(kept[1], dropped, radius),
+    position_of(kept[2], dropped, radius),
+  ]
+
+  [a, b, c] = [cell_of(target[0], radius), cell_of(target[1], radius), cell_of(target[2], radius)]
+
+  var best = 0, best_miss = F64.infinity()
+  for corner in 0..8 {
+    corner_miss = miss(target, [a + corner % 2, b + corner / 2 % 2, c + corner / 4], radius)
+    if corner_miss < best_miss { (best, best_miss) = (corner, corner_miss) }
+  }
+
+  [a + best % 2, b + best / 2 % 2, c + best / 4]
+}
+
+fn position_of(kept: F64, dropped: F64, radius: Radius) -> F64 {
+  proved require 0.0 <= kept <= dropped, 0.0 < dropped, dropped.is_finite()
+  claim 0.0 <= result <= F64(radius) + 0.5
+
+  fraction = kept / dropped
+  prove 0.0 <= fraction <= 1.0
+  fraction * F64(radius)
+}
+
+// The far edge of a face belongs to its last cell.
+fn cell_of(position: F64, radius: Radius) -> Int {
+  proved require 0.0 <= position <= F64(radius) + 0.5
+  claim never panics
+  claim 0 <= result < radius
+
+  min(position.to_int(0, radius) else panic("the position is in the face"), radius - 1)
+}
+
+// The squared distance from the target to the line through a corner, which grows with the angle
+// between them. Both have the radius as their dropped component.
+fn miss(target: [F64; 3], corner: [Int; 3], radius: Radius) -> F64 {
+  (a, b, c, dropped) = (F64(corner[0]), F64(corner[1]), F64(corner[2]), F64(radius))
+  (gap_a, gap_b, gap_c) = (target[0] - a, target[1] - b, target[2] - c)
+  along = gap_a * a + gap_b * b + gap_c * c
+  length_squared = a * a + b * b + c * c + dropped * dropped
+  gap_a * gap_a + gap_b * gap_b + gap_c * gap_c - along * along / length_squared
+}
+
+fn unit_quaternion(point: Point) -> Quat<F64> {
+  proved require any radius in 1..=hypercube.max_radius { hypercube.is_on_surface(point, radius) }
+  claim is_unit(result)
+
+  (x, y, z, w) = (F64(point.x), F64(point.y), F64(point.z), F64(point.w))
+  length = (x * x + y * y + z * z + w * w).sqrt()
+
+  // Multiplying by 1 / length would be quicker, but then the identity wouldn't come out exactly.
+  Quat { parts: [x / length, y / length, z / length, w / length] }
+}

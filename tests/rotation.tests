@@ -1,0 +1,111 @@
+import packed_units { RotationCodec, UnusedCode }
+import random
+import extra/space { Quat }
+
+type Budget = Int where 6 <= it <= 64
+
+fn quat(x: F64, y: F64, z: F64, w: F64) -> Quat<F64> { Quat { parts: [x, y, z, w] } }
+
+fn scaled(q: Quat<F64>, by: F64) -> Quat<F64> {
+  quat(q.parts[0] * by, q.parts[1] * by, q.parts[2] * by, q.parts[3] * by)
+}
+
+fn random_rotation(edit rng: random.Rng) -> Quat<F64> {
+  // Some components are zero, tiny or tied, which puts the rotation on or near an edge.
+  part = [0.0, 1.0, -1.0, 1e-9, rng.normal(), rng.normal(), rng.normal(), rng.normal()]
+  var parts = [part[rng.below(8)], part[rng.below(8)], part[rng.below(8)], rng.normal()]
+  rng.shuffle(edit parts)
+  Quat { parts }.normalize() else panic("one part isn't zero")
+}
+
+// The angle of the turn that takes one rotation to the other.
+fn angle_between(a: Quat<F64>, b: Quat<F64>) -> F64 {
+  a.inverse().times(b).to_rotation_vector().length()
+}
+
+test "a budget is from 6 to 64 bits" {
+  expect RotationCodec.with_bits(each(Int.min_value(), 0, 5)) fails :too_few_bits(6)
+  expect RotationCodec.with_bits(65) fails :too_many_bits
+  expect RotationCodec.with_bits(6).code_count() == 40
+  expect RotationCodec.with_bits(32).code_count() == 4_269_854_680
+}
+
+test "the width of its codes is enough to rebuild a codec" {
+  codec = RotationCodec.with_bits(each(6..=64))
+  expect RotationCodec.with_bits(codec.bits()).code_count() == codec.code_count()
+}
+
+test "the identity and the half turns about the axes survive exactly, at every budget" {
+  codec = RotationCodec.with_bits(each(6..=64))
+  half_turns = [quat(1.0, 0.0, 0.0, 0.0), quat(0.0, 1.0, 0.0, 0.0), quat(0.0, 0.0, 1.0, 0.0)]
+  for rotation in [Quat<F64>.identity(), half_turns[0], half_turns[1], half_turns[2]] {
+    expect codec.decode(codec.encode(rotation)) == rotation
+    expect codec.decode(codec.encode(scaled(rotation, -1.0))) == rotation
+  }
+}
+
+test "both forms get the same code, even with ties and zeros" {
+  codec = RotationCodec.with_bits(each(6, 9, 32, 64))
+  parts = [-1.0, -0.5, 0.0, 0.5, 1.0]
+  for n in 0..625 {
+    rotation = quat(parts[n % 5], parts[n / 5 % 5], parts[n / 25 % 5], parts[n / 125])
+    if rotation.parts.all(part => part == 0.0) { continue }
+    expect codec.encode(rotation) == codec.encode(scaled(rotation, -1.0))
+  }
+}
+
+test "no code at all is closer than the one that's picked" (seed: u32) {
+  codec = RotationCodec.with_bits(each(6, 9, 10, 12))
+  var rng = random.new(seed)
+  all = List.filled_by(Int(codec.code_count()), code => codec.decode(u64(code)))
+  for _ in 0..3 {
+    rotation = random_rotation(edit rng)
+    inverse = rotation.inverse()
+    picked = inverse.times(codec.decode(codec.encode(rotation))).parts[3].abs()
+    expect all.all(other => inverse.times(other).parts[3].abs() <= picked + 1e-14)
+  }
+}
+
+test "on a fine grid, no code nearby is closer" (bits: Budget, seed: u32) {
+  codec = RotationCodec.with_bits(bits)
+  var rng = random.new(seed)
+  rotation = random_rotation(edit rng)
+  picked = angle_between(rotation, codec.decode(codec.encode(rotation)))
+  for _ in 0..30 {
+    var nearby = copy rotation
+    for edit part in nearby.parts { part += rng.normal() * picked }
+    expect picked <= angle_between(rotation, codec.decode(codec.encode(nearby))) + 1e-14
+  }
+}
+
+test "a decoded rotation has unit length, and gets its code again" (bits: Budget, number: u64) {
+  codec = RotationCodec.with_bits(bits)
+  code = number % codec.code_count()
+  rotation = codec.decode(code)
+  [x, y, z, w] = rotation.parts
+  expect (x * x + y * y + z * z + w * w).is_near(1.0, 1e-15)
+  expect max(max(x, y), max(z, w)) >= -min(min(x, y), min(z, w))
+  expect codec.encode(rotation) == code
+}
+
+test "the length of a quaternion doesn't matter, however extreme" {
+  codec = RotationCodec.with_bits(each(9, 32, 64))
+  rotation = quat(1.0, -4.0, 0.0, 3.0)
+  scale = each(F64.from_bits(1), 1e-200, 3.0, F64.max_value() / 4.0)
+  expect codec.encode(scaled(rotation, scale)) == codec.encode(rotation)
+}
+
+test "only a quaternion that is no rotation is refused" (bits: Budget, parts: [F64; 4]) {
+  codec = RotationCodec.with_bits(bits)
+  if parts.any(part => not part.is_finite()) {
+    expect codec.encode(Quat { parts }) fails :not_finite
+  } else if parts.all(part => part == 0.0) {
+    expect codec.encode(Quat { parts }) fails :all_zero
+  } else {
+    expect codec.encode(Quat { parts }) < codec.code_count()
+  }
+}
+
+test "a spare code is refused" {
+  expect RotationCodec.with_bits(6).decode(40) fails UnusedCode { code: 40, code_count: 40 }
+}
