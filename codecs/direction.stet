@@ -4,7 +4,8 @@ must only panic explicitly
 
 import vectors { Vec3, vec3 }
 import ../grids/octahedron { Point, Radius }
-import ./budget { Bits, bits_for, check_budget, last_fitting }
+import ../grids/search { last_fitting }
+import ./budget { Bits, bits_for, check_budget }
 import ./problems { BadSetup, BadValue, UnusedCode }
 
 pub type DirectionCodec { radius: Radius }

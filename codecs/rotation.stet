@@ -8,7 +8,8 @@ must only panic explicitly
 
 import extra/space { Quat }
 import ../grids/hypercube { Axis, Point, Radius }
-import ./budget { Bits, bits_for, check_budget, last_fitting }
+import ../grids/search { last_fitting }
+import ./budget { Bits, bits_for, check_budget }
 import ./problems { BadSetup, BadValue, UnusedCode }
 
 pub type RotationCodec { radius: Radius }

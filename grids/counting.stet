@@ -1,0 +1,130 @@
+// Counts the ways of sharing out a whole number.
+
+must only panic explicitly
+
+// Above this, a float can't tell one whole share from the next.
+pub const max_total = 1 << 53
+
+pub type Total = Int where 1 <= it <= max_total
+pub type Parts = Size where it >= 1
+
+// The number of ways to share out any amount below `limit`. Either the amount is below `limit - 1`
+// too, or it's exactly that, and the last part takes whatever the others leave.
+pub spec fn ways_below(parts: Int, limit: Int) -> Int {
+  decreases max(parts, 0) + max(limit, 0)
+  claim result >= 0 and (result > 0) == (limit > 0)
+
+  if limit <= 0 { return 0 }
+  if parts <= 0 { return 1 }
+  ways_below(parts, limit - 1) + ways_below(parts - 1, limit)
+}
+
+// Returns the number of ways to share out exactly `total`, or none if that doesn't fit in a u64.
+pub fn ways_to_share(parts: Parts, total: Total) -> u64? {
+  claim (result is none) == (ways_below(parts - 1, total + 1) > u64.max_value())
+  claim if result is some(ways) { ways == ways_below(parts - 1, total + 1) }
+
+  var ways: u64 = 1
+  for part in 1..parts {
+    invariant ways == ways_below(part - 1, total + 1)
+
+    proof one_more_part(part, total + 1)
+    proof ways_only_grow(part, total + 1, parts - 1, total + 1)
+    ways = try u64.of(i128(ways) * (total + part) / part)
+  }
+
+  ways
+}
+
+// Gives `ways_below` in constant time, up to a number of parts and a limit.
+//
+// Up to three parts have a formula, and each further one has a row. No row is over about 145,000
+// long, since the count for four parts has to fit in a u64.
+pub type WaysTable {
+  pub readonly max_parts: Size,
+  pub readonly max_limit: Total,
+  rows: List<List<u64>>,
+}
+  claim ways_below(@max_parts, @max_limit) <= u64.max_value()
+  claim @rows.size == max(@max_parts - 3, 0)
+  claim every at, row in @rows { is_row(row, at + 4, @max_limit) }
+
+spec fn is_row(row: [u64], parts: Int, max_limit: Int) -> Bool {
+  row.size == max_limit + 1 and every limit, ways in row { ways == ways_below(parts, limit) }
+}
+
+pub fn WaysTable.new(max_parts: Size, max_limit: Total) -> WaysTable {
+  proved require ways_below(max_parts, max_limit) <= u64.max_value()
+  claim result.max_parts == max_parts and result.max_limit == max_limit
+
+  var rows = List<List<u64>>()
+  for at in 0..max(max_parts - 3, 0) {
+    invariant rows.size == at and every done, row in rows { is_row(row, done + 4, max_limit) }
+
+    var row: List<u64> = [0]
+    for limit in 1..max_limit + 1 {
+      invariant is_row(row, at + 4, limit - 1)
+
+      proof ways_only_grow(at + 4, limit, max_parts, max_limit)
+      row.push(row[limit - 1] + if at == 0 { by_formula(3, limit) } else { rows[at - 1][limit] })
+    }
+
+    rows.push(row)
+  }
+
+  WaysTable { max_parts, max_limit, rows }
+}
+
+pub inline fn WaysTable.get(self, parts: Size, limit: Size) -> u64 {
+  proved require parts <= @max_parts, limit <= @max_limit
+  claim result == ways_below(parts, limit)
+
+  proof ways_only_grow(parts, limit, @max_parts, @max_limit)
+  if parts <= 3 { by_formula(parts, limit) } else { @rows[parts - 4][limit] }
+}
+
+inline fn by_formula(parts: Size, limit: Size) -> u64 {
+  proved require parts <= 3, ways_below(parts, limit) <= u64.max_value()
+  claim result == ways_below(parts, limit)
+
+  proof formulas(limit)
+  n = i128(limit)
+  match parts {
+    0 => u64(limit > 0)
+    1 => u64(limit)
+    2 => u64(n * (n + 1) / 2)
+    else => u64(n * (n + 1) * (n + 2) / 6)
+  }
+}
+
+pub proof fn ways_only_grow(parts: Int, limit: Int, more_parts: Int, higher_limit: Int) {
+  require 0 <= parts <= more_parts, 0 <= limit <= higher_limit
+  decreases more_parts + higher_limit
+  claim ways_below(parts, limit) <= ways_below(more_parts, higher_limit)
+
+  if limit < higher_limit {
+    ways_only_grow(parts, limit, more_parts, higher_limit - 1)
+  } else if parts < more_parts {
+    ways_only_grow(parts, limit, more_parts - 1, higher_limit)
+  }
+}
+
+proof fn one_more_part(parts: Int, limit: Int) {
+  require parts >= 1, limit >= 0
+  decreases parts + limit
+  claim parts * ways_below(parts, limit) == (limit + parts - 1) * ways_below(parts - 1, limit)
+
+  if limit > 0 { one_more_part(parts, limit - 1) }
+  if parts > 1 { one_more_part(parts - 1, limit) }
+}
+
+proof fn formulas(n: Int) {
+  require n >= 0
+  claim ways_below(1, n) == n
+  claim 2 * ways_below(2, n) == n * (n + 1)
+  claim 6 * ways_below(3, n) == n * (n + 1) * (n + 2)
+
+  one_more_part(1, n)
+  one_more_part(2, n)
+  one_more_part(3, n)
+}
