@@ -1,0 +1,113 @@
+// Rounds weights to whole shares of a total, by the method of largest remainders. It works in
+// integers, so no rounding error can leave the sum one short.
+
+must only panic explicitly
+
+import ./counting { Total }
+
+pub const weight_bits = 60
+
+pub type Weight = Int where 0 <= it <= 1 << weight_bits
+
+// How far a share falls short of its weight's exact part of the total, times the weights' sum.
+pub spec fn shortfall(share: Int, weight: Int, whole: Int, total: Int) -> Int {
+  weight * total - share * whole
+}
+
+// Every share is its exact part rounded up or down, and moving one unit from any share to any other
+// would bring them no closer.
+pub spec fn is_closest(shares: [Int], weights: [Weight], total: Int) -> Bool {
+  whole = weights.sum()
+  shares.size == weights.size and every i, weight in weights {
+    short = shortfall(shares[i], weight, whole, total)
+    short.abs() < whole
+      and every j, other in weights { short - shortfall(shares[j], other, whole, total) <= whole }
+  }
+}
+
+// If two parts have an equal right to a unit, the earlier one gets it.
+pub fn round_to_shares(weights: [Weight], total: Total) -> List<Int> {
+  proved require weights.sum() > 0
+  claim result.sum() == total and every share in result { share >= 0 }
+  claim is_closest(result, weights, total)
+  claim every i, weight in weights {
+    if weight == 0 { result[i] == 0 }
+  }
+
+  whole = sum_of(weights)
+  var shares = List.filled(weights.size, 0), shortfalls = List.filled(weights.size, i128(0))
+  var spare: Int = total
+  for at, weight in weights {
+    invariant shares.size == weights.size and shortfalls.size == weights.size
+    invariant every i in 0..at {
+      shortfalls[i] == shortfall(shares[i], weights[i], whole, total)
+        and shares[i] >= 0
+        and 0 <= shortfalls[i] < whole
+    }
+
+    invariant every i in at..weights.size { shares[i] == 0 and shortfalls[i] == 0 }
+    invariant spare == total - shares.sum() and 0 <= spare <= total
+    invariant shortfalls.sum() >= 0
+    invariant shortfalls.sum() == weights[..at].sum() * total - shares.sum() * whole
+
+    exact = i128(weight) * total
+    share = exact / whole
+    prove weights[..at].sum() + weight <= whole
+    proof share_is_spare(share, shares.sum(), weights[..at].sum(), weight, whole, total)
+    shares[at] = Int(share)
+    shortfalls[at] = exact - share * whole
+    spare -= Int(share)
+  }
+
+  // The spare units are fewer than the parts, and no more than the total. One of those is at most
+  // 34 when the codes fit in 64 bits, so a scan for each unit is quicker than a sort.
+  while spare > 0 {
+    invariant shares.size == weights.size and shortfalls.size == weights.size
+    invariant every i in 0..weights.size {
+      shortfalls[i] == shortfall(shares[i], weights[i], whole, total)
+        and shares[i] >= 0
+        and -whole < shortfalls[i] < whole
+    }
+
+    invariant every i in 0..weights.size {
+      every j in 0..weights.size { shortfalls[i] - shortfalls[j] <= whole }
+    }
+
+    invariant spare >= 0 and spare == total - shares.sum() and shortfalls.sum() == spare * whole
+
+    neediest = find_largest(shortfalls)
+    prove shortfalls[neediest] > 0
+    shares[neediest] += 1
+    shortfalls[neediest] -= whole
+    spare -= 1
+  }
+
+  shares
+}
+
+pub fn sum_of(weights: [Weight]) -> i128 {
+  claim result == weights.sum() and 0 <= result <= weights.size << weight_bits
+
+  var sum: i128 = 0
+  for weight in weights { sum += weight }
+  sum
+}
+
+fn find_largest(numbers: [i128]) -> Size {
+  proved require numbers.size > 0
+  claim result < numbers.size and every number in numbers { number <= numbers[result] }
+
+  var largest = 0
+  for at in 1..numbers.size {
+    if numbers[at] > numbers[largest] { largest = at }
+  }
+
+  largest
+}
+
+// Shares that are rounded down never add up to more than the total.
+proof fn share_is_spare(share: Int, given: Int, counted: Int, weight: Int, whole: Int, total: Int) {
+  require whole > 0, total > 0, counted + weight <= whole
+  require given * whole <= counted * total, share * whole <= weight * total
+  claim given + share <= total
+}
