@@ -4,6 +4,7 @@ pub module
 
 import ./codecs/direction
 import ./codecs/problems
+import ./codecs/proportion
 import ./codecs/rotation
 import ./codecs/budget
 
@@ -11,6 +12,7 @@ pub type Bits = budget.Bits
 
 pub type DirectionCodec = direction.DirectionCodec
 pub type RotationCodec = rotation.RotationCodec
+pub type ProportionCodec = proportion.ProportionCodec
 
 pub type BadSetup = problems.BadSetup
 pub type BadValue = problems.BadValue

@@ -1,25 +1,30 @@
 // The ways in which a codec refuses a call.
 
 // No codec fits what was asked for.
-pub type BadSetup = too_few_bits(Int) | too_many_bits
+pub type BadSetup = too_few_bits(Int) | too_many_bits | bad_part_count | bad_total
 
 BadSetup is Shown {
   fn text(self) -> Text {
     match self {
       :too_few_bits(needed) => "the budget has to be at least {needed} bits"
       :too_many_bits => "a code can't have more than 64 bits"
+      :bad_part_count => "a list has to have from 1 to 2^56 parts"
+      :bad_total => "the total has to be from 1 to 2^53"
     }
   }
 }
 
-// A value that can't be scaled to a valid one.
-pub type BadValue = not_finite | all_zero
+// A value that can't be packed. The number in a case is the one that the codec expected.
+pub type BadValue = not_finite | all_zero | negative | wrong_length(Int) | wrong_total(Int)
 
 BadValue is Shown {
   fn text(self) -> Text {
     match self {
       :not_finite => "a component is infinite or not a number"
       :all_zero => "every component is zero"
+      :negative => "a proportion is negative"
+      :wrong_length(parts) => "the list has to have {parts.with_noun("part", "parts")}"
+      :wrong_total(total) => "the shares have to add up to {total}"
     }
   }
 }

@@ -109,6 +109,14 @@ pub proof fn ways_only_grow(parts: Int, limit: Int, more_parts: Int, higher_limi
   }
 }
 
+pub proof fn one_unit_has_a_way_for_each_part(parts: Int) {
+  require parts >= 1
+  decreases parts
+  claim ways_below(parts - 1, 2) == parts and ways_below(parts - 1, 1) == 1
+
+  if parts > 1 { one_unit_has_a_way_for_each_part(parts - 1) }
+}
+
 proof fn one_more_part(parts: Int, limit: Int) {
   require parts >= 1, limit >= 0
   decreases parts + limit

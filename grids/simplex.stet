@@ -88,22 +88,15 @@ fn Simplex.amount_at(self, way: u64, parts: Parts, most: Size) -> Size {
   last_fitting(0, most, amount => @ways.get(parts, amount) <= way)
 }
 
-pub proof fn shares_survive(simplex: Simplex, shares: [Int]) {
-  require is_sharing(shares, simplex.parts, simplex.total)
-  claim simplex.shares_at(simplex.code_of(shares)) == shares
-
-  codes_differ(simplex.shares_at(simplex.code_of(shares)), shares, simplex.total, shares.size)
-}
-
 // Two full lists with the same code agree in their first `count` shares.
-proof fn codes_differ(a: [Int], b: [Int], total: Int, count: Int) {
+pub proof fn same_code_same_shares(a: [Int], b: [Int], total: Int, count: Int) {
   require is_sharing(a, a.size, total), is_sharing(b, a.size, total), 0 <= count <= a.size
   require first_code(a, a.size, total) == first_code(b, a.size, total)
   decreases count
   claim a[..count] == b[..count]
 
   if count > 0 {
-    codes_differ(a, b, total, count - 1)
+    same_code_same_shares(a, b, total, count - 1)
     code_is_in_block(a, total, count)
     code_is_in_block(b, total, count)
     spec (left_a, left_b) = (total - a[..count].sum(), total - b[..count].sum())

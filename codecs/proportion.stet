@@ -1,0 +1,130 @@
+// Packs a list of proportions as one of the ways of sharing out a fixed whole.
+
+must only panic explicitly
+
+import ../grids/counting { Parts, Total, max_total, ways_below, ways_to_share }
+import ../grids/rounding { Weight, round_to_shares, weight_bits }
+import ../grids/search { last_fitting }
+import ../grids/simplex { Simplex, first_code, is_sharing }
+import ./budget { Bits, bits_for, check_budget }
+import ./problems { BadSetup, BadValue, UnusedCode }
+
+pub type ProportionCodec { simplex: Simplex }
+
+// Returns the codec for lists of `parts` numbers that has the largest total whose codes fit in
+// `bits`.
+pub fn ProportionCodec.with_bits(parts: Int, bits: Int) -> ProportionCodec fails BadSetup {
+  claim succeeds == (0 <= bits <= 64 and Parts.of(parts) is some(n) and n <= 1 << bits)
+  claim if succeeds { result.parts() == parts and result.bits() <= bits }
+
+  part_count = Parts.of(parts) else fail :bad_part_count
+  check_budget(bits, u64(part_count))  // With a total of 1, there's a code for each part.
+  ProportionCodec.with_total(parts, largest_total(part_count, bits))
+}
+
+// Returns the codec whose shares add up to `total`, such as 100 for percentages.
+pub fn ProportionCodec.with_total(parts: Int, total: Int) -> ProportionCodec fails BadSetup {
+  claim succeeds
+    == (Parts.of(parts) is not none
+      and 1 <= total <= max_total
+      and ways_below(parts - 1, total + 1) < 1 << 64)
+  claim if succeeds { result.parts() == parts and result.total() == total }
+
+  part_count = Parts.of(parts) else fail :bad_part_count
+  whole = Total.of(total) else fail :bad_total
+  ProportionCodec { simplex: Simplex.new(part_count, whole) else fail :too_many_bits }
+}
+
+// The length of each list.
+pub fn ProportionCodec.parts(self) -> Size { @simplex.parts }
+
+// What the shares add up to. Passing it to `with_total` gives this codec again.
+pub fn ProportionCodec.total(self) -> Size { @simplex.total }
+
+// The codes run from 0 to one less than this.
+pub fn ProportionCodec.code_count(self) -> u64 { @simplex.code_count }
+
+// The width of a code.
+pub fn ProportionCodec.bits(self) -> Bits { bits_for(@code_count()) }
+
+// Returns the code of the closest shares. Each weight counts as its part of the weights' sum, which
+// needn't be one.
+pub fn ProportionCodec.encode(self, weights: [F64]) -> u64 fails BadValue {
+  claim if succeeds { result < @code_count() and result < 1 << @bits() }
+
+  if weights.size != @parts() { fail :wrong_length(@parts()) }
+  @simplex.code_of(round_to_shares(whole_weights(weights), @simplex.total))
+}
+
+// Returns the code of shares that already add up to the total, with no rounding.
+pub fn ProportionCodec.encode_shares(self, shares: [Int]) -> u64 fails BadValue {
+  claim succeeds == is_sharing(shares, @parts(), @total())
+  claim if succeeds { result < @code_count() and result < 1 << @bits() }
+  claim if succeeds { result == first_code(shares, @parts(), @total()) }
+
+  if shares.size != @parts() { fail :wrong_length(@parts()) }
+  if shares.any(share => share < 0) { fail :negative }
+
+  var sum: i128 = 0
+  for share in shares { sum += share }
+  if sum != @total() { fail :wrong_total(@total()) }
+  @simplex.code_of(shares)
+}
+
+// Returns the whole shares that a code stands for. They add up exactly to `total()`.
+pub fn ProportionCodec.decode(self, code: u64) -> List<Int> fails UnusedCode {
+  claim succeeds == (code < @code_count())
+  claim if succeeds {
+    result.size == @parts() and result.sum() == @total() and result.all(share => share >= 0)
+  }
+
+  claim if succeeds { first_code(result, @parts(), @total()) == code }
+
+  if code >= @code_count() { fail UnusedCode { code, code_count: @code_count() } }
+  @simplex.shares_at(code)
+}
+
+pub proof fn shares_survive(codec: ProportionCodec, shares: [Int]) {
+  claim if codec.encode_shares(shares) returns code { codec.decode(code) == shares }
+
+  if codec.encode_shares(shares) returns code {
+    simplex.same_code_same_shares(codec.decode(code), shares, codec.total(), shares.size)
+  }
+}
+
+pub proof fn code_survives(codec: ProportionCodec, code: u64) {
+  claim if codec.decode(code) returns shares { codec.encode_shares(shares) == code }
+}
+
+fn largest_total(parts: Parts, bits: Bits) -> Total {
+  proved require parts <= 1 << bits
+  claim ways_to_share(parts, result) is some(ways) and bits_for(ways) <= bits
+
+  proof counting.one_unit_has_a_way_for_each_part(parts)
+  last_fitting(1, max_total, total => {
+    ways_to_share(parts, total) is some(ways) and bits_for(ways) <= bits
+  })
+}
+
+// Scales the weights by the power of two that gives the largest one `weight_bits` bits. Unlike a
+// division by their sum, that can't overflow, and it keeps whole numbers such as decoded shares in
+// their exact ratios.
+fn whole_weights(weights: [F64]) -> List<Weight> fails BadValue {
+  claim if succeeds { result.size == weights.size and result.sum() > 0 }
+
+  var largest = 0.0
+  for weight in weights {
+    if not weight.is_finite() { fail :not_finite }
+    if weight < 0.0 { fail :negative }
+    largest = max(largest, weight)
+  }
+
+  (_, exponent) = largest.frexp()
+  scaled: List<Weight> = weights.map(weight => {
+    weight.ldexp(weight_bits - exponent).to_int(0, 1 << weight_bits)
+      else panic("no weight is above the largest")
+  })
+
+  if scaled.all(weight => weight == 0) { fail :all_zero }
+  scaled
+}

@@ -1,0 +1,104 @@
+import packed_units { ProportionCodec, UnusedCode }
+import random
+
+type PartCount = Int where 1 <= it <= 40
+type Budget = Int where 6 <= it <= 64
+
+fn as_weights(shares: [Int]) -> List<F64> { shares.map(share => F64(share)) }
+
+test "a budget gets the largest total that fits in it" (parts: PartCount, bits: Budget) {
+  codec = ProportionCodec.with_bits(parts, bits)
+  expect codec.bits() <= bits
+  if codec.total() == 1 << 53 { return }
+  larger = ProportionCodec.with_total(parts, codec.total() + 1) catch :too_many_bits { return }
+  expect larger.bits() > bits
+}
+
+test "some totals, as the binomial coefficients give them" {
+  expect ProportionCodec.with_bits(2, 8).total() == 255
+  expect ProportionCodec.with_bits(4, 32).total() == 2951
+  expect ProportionCodec.with_bits(2, 64).total() == 1 << 53
+  expect ProportionCodec.with_total(3, 100).bits() == 13
+  expect ProportionCodec.with_total(1, 100).bits() == 0
+}
+
+test "a codec that can't exist is refused" {
+  expect ProportionCodec.with_bits(each(-1, 0, Int.max_value()), 32) fails :bad_part_count
+  expect ProportionCodec.with_bits(9, 3) fails :too_few_bits(4)
+  expect ProportionCodec.with_bits(9, 65) fails :too_many_bits
+  expect ProportionCodec.with_total(0, 100) fails :bad_part_count
+  expect ProportionCodec.with_total(2, each(-1, 0, (1 << 53) + 1)) fails :bad_total
+  expect ProportionCodec.with_total(100, 100) fails :too_many_bits
+}
+
+test "thirds become percentages that add up to 100" {
+  codec = ProportionCodec.with_total(3, 100)
+  third = each(1.0 / 3.0, 7.0, F64.from_bits(1), F64.max_value())
+  expect codec.decode(codec.encode([third, third, third])) == [34, 33, 33]
+}
+
+test "decoded shares add up, and get their code again" (parts: PartCount, bits: Budget, n: u64) {
+  codec = ProportionCodec.with_bits(parts, bits)
+  code = n % codec.code_count()
+  shares = codec.decode(code)
+  expect shares.size == parts and shares.sum() == codec.total()
+  expect codec.encode_shares(shares) == code
+  expect codec.encode(as_weights(shares)) == code
+}
+
+test "shares get their code again at 64 bits too" {
+  codec = ProportionCodec.with_bits(each(2, 3, 4, 5, 6, 34, 2000), 64)
+  var rng = random.new(1)
+  for _ in 0..50 {
+    code = rng.next() % codec.code_count()
+    expect codec.encode(as_weights(codec.decode(code))) == code
+  }
+}
+
+test "no code at all is closer than the one that's picked" (seed: u32) {
+  codec = ProportionCodec.with_bits(each(2, 3, 4, 6), 8)
+  var rng = random.new(seed)
+  weights =
+    List.filled_by(codec.parts(), i => if i > 0 and rng.chance(0.2) { 0.0 } else { rng.float() })
+  picked = codec.decode(codec.encode(weights))
+  for code in 0..codec.code_count() {
+    expect squared_distance(picked, weights)
+      <= squared_distance(codec.decode(code), weights) + 1e-14
+  }
+
+  for i, weight in weights { expect weight > 0.0 or picked[i] == 0 }
+}
+
+fn squared_distance(shares: [Int], weights: [F64]) -> F64 {
+  var whole = 0.0, sum = 0.0
+  for weight in weights { whole += weight }
+  for i, share in shares {
+    sum += (F64(share) / F64(shares.sum()) - weights[i] / whole).powi(2)
+  }
+
+  sum
+}
+
+test "only weights that aren't proportions are refused" (weights: [F64; 3]) {
+  codec = ProportionCodec.with_bits(3, 24)
+  if weights.any(weight => weight < 0.0 or not weight.is_finite()) {
+    expect codec.encode(weights) fails :negative | :not_finite
+  } else if weights.all(weight => weight == 0.0) {
+    expect codec.encode(weights) fails :all_zero
+  } else {
+    expect codec.decode(codec.encode(weights)).sum() == codec.total()
+  }
+}
+
+test "a refusal says what's wrong" {
+  codec = ProportionCodec.with_total(2, 10)
+  expect codec.encode([1.0]) fails :wrong_length(2)
+  expect codec.encode([1.0, -1e-300]) fails :negative
+  expect codec.encode([1.0, each(F64.nan(), F64.infinity())]) fails :not_finite
+  expect codec.encode([0.0, -0.0]) fails :all_zero
+  expect codec.encode_shares([10]) fails :wrong_length(2)
+  expect codec.encode_shares([11, -1]) fails :negative
+  expect codec.encode_shares([5, 4]) fails :wrong_total(10)
+  expect codec.encode_shares([Int.max_value(), Int.max_value()]) fails :wrong_total(10)
+  expect codec.decode(11) fails UnusedCode { code: 11, code_count: 11 }
+}
