@@ -5,7 +5,7 @@ must only panic explicitly
 import vectors { Vec3, vec3 }
 import ../grids/octahedron { Point, Radius }
 import ../grids/search { last_fitting }
-import ./budget { Bits, bits_for, check_budget }
+import ./budget { Bits, bits_for, check_budget, max_bits }
 import ./problems { BadSetup, BadValue, UnusedCode }
 
 pub type DirectionCodec { radius: Radius }
@@ -20,11 +20,30 @@ pub fn DirectionCodec.with_bits(bits: Int) -> DirectionCodec fails BadSetup {
   DirectionCodec { radius }
 }
 
+// Returns the codec with the fewest bits whose `max_error` is within an angle.
+pub fn DirectionCodec.with_tolerance(radians: F64) -> DirectionCodec fails BadSetup {
+  claim if succeeds { result.max_error() <= radians }
+
+  for bits in 3..=max_bits {
+    codec = DirectionCodec.with_bits(bits)
+    if codec.max_error() <= radians { return codec }
+  }
+
+  fail :tolerance_too_fine(DirectionCodec.with_bits(max_bits).max_error())
+}
+
 // The codes run from 0 to one less than this.
 pub fn DirectionCodec.code_count(self) -> u64 { octahedron.point_count(@radius) }
 
 // The width of a code. Passing it to `with_bits` gives this codec again.
 pub fn DirectionCodec.bits(self) -> Bits { bits_for(@code_count()) }
+
+// No direction comes back further off than this angle, in radians.
+pub fn DirectionCodec.max_error(self) -> F64 {
+  // Every place on a face is within sqrt(2/3) of a whole point, and at least radius / sqrt(3) from
+  // the center. The last term allows for rounding.
+  F64(2).sqrt() / F64(@radius) + 1e-14
+}
 
 // Returns the code of the closest direction. The vector can have any length but zero.
 pub fn DirectionCodec.encode(self, direction: Vec3<F64>) -> u64 fails BadValue {

@@ -1,7 +1,12 @@
 // The ways in which a codec refuses a call.
 
 // No codec fits what was asked for.
-pub type BadSetup = too_few_bits(Int) | too_many_bits | bad_part_count | bad_total
+pub type BadSetup =
+  | too_few_bits(Int)
+  | too_many_bits
+  | bad_part_count
+  | bad_total
+  | tolerance_too_fine(F64)
 
 BadSetup is Shown {
   fn text(self) -> Text {
@@ -10,6 +15,7 @@ BadSetup is Shown {
       :too_many_bits => "a code can't have more than 64 bits"
       :bad_part_count => "a list has to have from 1 to 2^56 parts"
       :bad_total => "the total has to be from 1 to 2^53"
+      :tolerance_too_fine(finest) => "the tolerance has to be at least {finest}"
     }
   }
 }

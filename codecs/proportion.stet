@@ -6,7 +6,7 @@ import ../grids/counting { Parts, Total, max_total, ways_below, ways_to_share }
 import ../grids/rounding { Weight, round_to_shares, weight_bits }
 import ../grids/search { last_fitting }
 import ../grids/simplex { Simplex, first_code, is_sharing }
-import ./budget { Bits, bits_for, check_budget }
+import ./budget { Bits, bits_for, check_budget, max_bits }
 import ./problems { BadSetup, BadValue, UnusedCode }
 
 pub type ProportionCodec { simplex: Simplex }
@@ -35,6 +35,22 @@ pub fn ProportionCodec.with_total(parts: Int, total: Int) -> ProportionCodec fai
   ProportionCodec { simplex: Simplex.new(part_count, whole) else fail :too_many_bits }
 }
 
+// Returns the codec with the fewest bits whose `max_error` is within a fraction of the whole, such
+// as 0.01 for one percentage point.
+pub fn ProportionCodec.with_tolerance(parts: Int, fraction: F64) -> ProportionCodec fails BadSetup {
+  claim if succeeds { result.parts() == parts and result.max_error() <= fraction }
+
+  part_count = Parts.of(parts) else fail :bad_part_count
+  for bits in bits_for(u64(part_count))..=max_bits {
+    total = largest_total(part_count, bits)
+    if error_bound(part_count, total) <= fraction {
+      return ProportionCodec.with_total(parts, total)
+    }
+  }
+
+  fail :tolerance_too_fine(error_bound(part_count, largest_total(part_count, max_bits)))
+}
+
 // The length of each list.
 pub fn ProportionCodec.parts(self) -> Size { @simplex.parts }
 
@@ -46,6 +62,9 @@ pub fn ProportionCodec.code_count(self) -> u64 { @simplex.code_count }
 
 // The width of a code.
 pub fn ProportionCodec.bits(self) -> Bits { bits_for(@code_count()) }
+
+// No part comes back further off than this fraction of the whole.
+pub fn ProportionCodec.max_error(self) -> F64 { error_bound(@simplex.parts, @simplex.total) }
 
 // Returns the code of the closest shares. Each weight counts as its part of the weights' sum, which
 // needn't be one.
@@ -104,6 +123,12 @@ fn largest_total(parts: Parts, bits: Bits) -> Total {
   last_fitting(1, max_total, total => {
     ways_to_share(parts, total) is some(ways) and bits_for(ways) <= bits
   })
+}
+
+// The worst case is one spare unit that every part has an equal right to. The last term allows for
+// rounding.
+fn error_bound(parts: Parts, total: Total) -> F64 {
+  (1.0 - 1.0 / F64(parts)) / F64(total) + F64(parts) * 2.0 * F64.epsilon()
 }
 
 // Scales the weights by the power of two that gives the largest one `weight_bits` bits. Unlike a

@@ -9,7 +9,7 @@ must only panic explicitly
 import extra/space { Quat }
 import ../grids/hypercube { Axis, Point, Radius }
 import ../grids/search { last_fitting }
-import ./budget { Bits, bits_for, check_budget }
+import ./budget { Bits, bits_for, check_budget, max_bits }
 import ./problems { BadSetup, BadValue, UnusedCode }
 
 pub type RotationCodec { radius: Radius }
@@ -24,11 +24,30 @@ pub fn RotationCodec.with_bits(bits: Int) -> RotationCodec fails BadSetup {
   RotationCodec { radius }
 }
 
+// Returns the codec with the fewest bits whose `max_error` is within an angle.
+pub fn RotationCodec.with_tolerance(radians: F64) -> RotationCodec fails BadSetup {
+  claim if succeeds { result.max_error() <= radians }
+
+  for bits in 6..=max_bits {
+    codec = RotationCodec.with_bits(bits)
+    if codec.max_error() <= radians { return codec }
+  }
+
+  fail :tolerance_too_fine(RotationCodec.with_bits(max_bits).max_error())
+}
+
 // The codes run from 0 to one less than this.
 pub fn RotationCodec.code_count(self) -> u64 { hypercube.code_count(@radius) }
 
 // The width of a code. Passing it to `with_bits` gives this codec again.
 pub fn RotationCodec.bits(self) -> Bits { bits_for(@code_count()) }
+
+// No rotation comes back further off than a turn by this angle, in radians.
+pub fn RotationCodec.max_error(self) -> F64 {
+  // Every place on a face is within sqrt(3) / 2 of a whole point, and at least the radius from the
+  // center. A turn is twice the angle between quaternions. The last term allows for rounding.
+  F64(3).sqrt() / F64(@radius) + 1e-14
+}
 
 // Returns the code of the closest rotation. The quaternion can have any length but zero.
 pub fn RotationCodec.encode(self, rotation: Quat<F64>) -> u64 fails BadValue {

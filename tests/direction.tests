@@ -84,3 +84,30 @@ test "only a vector with no direction is refused" (bits: Budget, x: F64, y: F64,
 test "a spare code is refused" {
   expect DirectionCodec.with_bits(3).decode(6) fails UnusedCode { code: 6, code_count: 6 }
 }
+
+test "a tolerance is kept, with no bit to spare" (seed: u32) {
+  var rng = random.new(seed)
+  tolerance = F64(10).pow(0.5 - 9.5 * rng.float())
+  codec = DirectionCodec.with_tolerance(tolerance)
+  expect codec.bits() == 3 or DirectionCodec.with_bits(codec.bits() - 1).max_error() > tolerance
+  for _ in 0..30 {
+    direction = random_direction(edit rng)
+    expect angle_between(direction, codec.decode(codec.encode(direction)))
+      <= codec.max_error()
+      <= tolerance
+  }
+}
+
+test "a tolerance that 64 bits can't keep is refused" {
+  finest = DirectionCodec.with_bits(64).max_error()
+  too_fine = each(finest * 0.99, 0.0, -1.0, F64.nan())
+  expect DirectionCodec.with_tolerance(finest).bits() == 64
+  expect DirectionCodec.with_tolerance(too_fine) fails :tolerance_too_fine(_)
+}
+
+test "the middle of a face comes close to the error bound, and stays within it" {
+  codec = DirectionCodec.with_bits(each(16, 24, 32, 48, 64))  // No radius here is a multiple of 3.
+  middle = vec3(1.0, -1.0, 1.0)
+  error = angle_between(middle, codec.decode(codec.encode(middle)))
+  expect codec.max_error() * 0.99 < error <= codec.max_error()
+}

@@ -1,3 +1,4 @@
+import math
 import packed_units { ProportionCodec, UnusedCode }
 import random
 
@@ -69,14 +70,14 @@ test "no code at all is closer than the one that's picked" (seed: u32) {
   for i, weight in weights { expect weight > 0.0 or picked[i] == 0 }
 }
 
-fn squared_distance(shares: [Int], weights: [F64]) -> F64 {
-  var whole = 0.0, sum = 0.0
-  for weight in weights { whole += weight }
-  for i, share in shares {
-    sum += (F64(share) / F64(shares.sum()) - weights[i] / whole).powi(2)
-  }
+// How far each share is from its weight, as a fraction of the whole.
+fn gaps(shares: [Int], weights: [F64]) -> List<F64> {
+  (total, whole) = (F64(shares.sum()), math.exact_sum(weights))
+  List.filled_by(shares.size, i => (F64(shares[i]) / total - weights[i] / whole).abs())
+}
 
-  sum
+fn squared_distance(shares: [Int], weights: [F64]) -> F64 {
+  math.sum_of(gaps(shares, weights), gap => gap * gap)
 }
 
 test "only weights that aren't proportions are refused" (weights: [F64; 3]) {
@@ -101,4 +102,35 @@ test "a refusal says what's wrong" {
   expect codec.encode_shares([5, 4]) fails :wrong_total(10)
   expect codec.encode_shares([Int.max_value(), Int.max_value()]) fails :wrong_total(10)
   expect codec.decode(11) fails UnusedCode { code: 11, code_count: 11 }
+}
+
+test "a tolerance is kept, with no bit to spare" (parts: PartCount, seed: u32) {
+  var rng = random.new(seed)
+  tolerance = ProportionCodec.with_bits(parts, 64).max_error().pow(rng.float())
+  codec = ProportionCodec.with_tolerance(parts, tolerance)
+  if parts > 1 and codec.total() > 1 {
+    expect ProportionCodec.with_bits(parts, codec.bits() - 1).max_error() > tolerance
+  }
+
+  for _ in 0..10 {
+    weights = List.filled_by(parts, _ => (rng.normal() * 3.0).exp())
+    shares = codec.decode(codec.encode(weights))
+    expect gaps(shares, weights).all(gap => gap <= codec.max_error() <= tolerance)
+  }
+}
+
+test "a tolerance that 64 bits can't keep is refused" {
+  finest = ProportionCodec.with_bits(8, 64).max_error()
+  too_fine = each(finest * 0.99, 0.0, -1.0, F64.nan())
+  expect ProportionCodec.with_tolerance(8, finest).bits() == 64
+  expect ProportionCodec.with_tolerance(8, too_fine) fails :tolerance_too_fine(_)
+  expect ProportionCodec.with_tolerance(0, 0.5) fails :bad_part_count
+}
+
+test "equal weights with one unit to spare come close to the error bound, and stay within it" {
+  parts = each(2, 3, 10)
+  codec = ProportionCodec.with_total(parts, 7 * parts + 1)
+  weights = List.filled(parts, 0.1)
+  error = gaps(codec.decode(codec.encode(weights)), weights)[0]
+  expect codec.max_error() * 0.999 < error <= codec.max_error()
 }

@@ -109,3 +109,31 @@ test "only a quaternion that is no rotation is refused" (bits: Budget, parts: [F
 test "a spare code is refused" {
   expect RotationCodec.with_bits(6).decode(40) fails UnusedCode { code: 40, code_count: 40 }
 }
+
+test "a tolerance is kept, with no bit to spare" (seed: u32) {
+  var rng = random.new(seed)
+  tolerance = F64(10).pow(0.5 - 6.0 * rng.float())
+  codec = RotationCodec.with_tolerance(tolerance)
+  expect codec.bits() == 6 or RotationCodec.with_bits(codec.bits() - 1).max_error() > tolerance
+  for _ in 0..30 {
+    rotation = random_rotation(edit rng)
+    expect angle_between(rotation, codec.decode(codec.encode(rotation)))
+      <= codec.max_error()
+      <= tolerance
+  }
+}
+
+test "a tolerance that 64 bits can't keep is refused" {
+  finest = RotationCodec.with_bits(64).max_error()
+  too_fine = each(finest * 0.99, 0.0, -1.0, F64.nan())
+  expect RotationCodec.with_tolerance(finest).bits() == 64
+  expect RotationCodec.with_tolerance(too_fine) fails :tolerance_too_fine(_)
+}
+
+test "the middle of a cell by the identity comes close to the error bound, and stays within it" {
+  (bits, radius) = each((24, 80.0), (32, 511.0), (64, 832_255.0))
+  codec = RotationCodec.with_bits(bits)
+  middle = quat(0.5, -0.5, 0.5, radius).normalize() else panic("it isn't zero")
+  error = angle_between(middle, codec.decode(codec.encode(middle)))
+  expect codec.max_error() * 0.99 < error <= codec.max_error()
+}
