@@ -3,10 +3,12 @@
 must only panic explicitly
 
 import vectors { Vec3, vec3 }
+import extra/space { angle_between }
 import ../grids/octahedron { Point, Radius }
 import ../grids/search { last_fitting }
 import ./budget { Bits, bits_for, check_budget, max_bits }
-import ./problems { BadSetup, BadValue, UnusedCode }
+import ./problems { BadItem, BadSetup, BadValue, UnusedCode }
+import ./report { Report, measure }
 
 pub type DirectionCodec { radius: Radius }
 
@@ -51,12 +53,10 @@ pub fn DirectionCodec.encode(self, direction: Vec3<F64>) -> u64 fails BadValue {
 
   Vec3 { x, y, z } = direction
   if not (x.is_finite() and y.is_finite() and z.is_finite()) { fail :not_finite }
-  largest = max(x.abs(), max(y.abs(), z.abs()))
-  if largest == 0.0 { fail :all_zero }
+  if x == 0.0 and y == 0.0 and z == 0.0 { fail :all_zero }
 
-  // The grid is the same in every octant, so the search is made in the positive one. Dividing by
-  // the largest component keeps the sums there from overflowing.
-  nearest = nearest_point(direction.map(part => part.abs() / largest), @radius)
+  // The grid is the same in every octant, so the search is made in the positive one.
+  nearest = nearest_point(rescaled(direction).map(part => part.abs()), @radius)
   point = Point {
     x: if x < 0.0 { -nearest.x } else { nearest.x },
     y: if y < 0.0 { -nearest.y } else { nearest.y },
@@ -75,8 +75,25 @@ pub fn DirectionCodec.decode(self, code: u64) -> Vec3<F64> fails UnusedCode {
   unit_vector(octahedron.point_at(code, @radius))
 }
 
+// Returns the angle, in radians, between a direction and what its code decodes to.
+pub fn DirectionCodec.error(self, direction: Vec3<F64>) -> F64 fails BadValue {
+  decoded = unit_vector(octahedron.point_at(@encode(direction), @radius))
+  angle_between(rescaled(direction), decoded)
+}
+
+// Finds the direction with the largest `error`.
+pub fn DirectionCodec.report(self, directions: [Vec3<F64>]) -> Report fails BadItem {
+  measure(directions, direction => @error(direction))
+}
+
 pub spec fn is_unit(v: Vec3<F64>) -> Bool {
   (v.x * v.x + v.y * v.y + v.z * v.z - 1.0).abs() <= 1e-14
+}
+
+// Divides by the largest component, so that later sums and squares neither overflow nor vanish.
+fn rescaled(v: Vec3<F64>) -> Vec3<F64> {
+  largest = max(v.x.abs(), max(v.y.abs(), v.z.abs()))
+  v.map(part => part / largest)
 }
 
 // Scales a direction with no negative component onto the octahedron, and tests the corners of the

@@ -35,6 +35,13 @@ BadValue is Shown {
   }
 }
 
+// The first item in a report's data that can't be packed.
+pub data BadItem { index: Size, problem: BadValue }
+
+BadItem is Shown {
+  fn text(self) -> Text { "item {@index}: {@problem}" }
+}
+
 // A code that the encoder never writes.
 pub data UnusedCode { code: u64, code_count: u64 }
 

@@ -3,11 +3,12 @@
 must only panic explicitly
 
 import ../grids/counting { Parts, Total, max_total, ways_below, ways_to_share }
-import ../grids/rounding { Weight, round_to_shares, weight_bits }
+import ../grids/rounding { Weight, round_to_shares, sum_of, weight_bits }
 import ../grids/search { last_fitting }
 import ../grids/simplex { Simplex, first_code, is_sharing }
 import ./budget { Bits, bits_for, check_budget, max_bits }
-import ./problems { BadSetup, BadValue, UnusedCode }
+import ./problems { BadItem, BadSetup, BadValue, UnusedCode }
+import ./report { Report, measure }
 
 pub type ProportionCodec { simplex: Simplex }
 
@@ -101,6 +102,25 @@ pub fn ProportionCodec.decode(self, code: u64) -> List<Int> fails UnusedCode {
 
   if code >= @code_count() { fail UnusedCode { code, code_count: @code_count() } }
   @simplex.shares_at(code)
+}
+
+// Returns how far off the worst part comes back, as a fraction of the whole.
+pub fn ProportionCodec.error(self, weights: [F64]) -> F64 fails BadValue {
+  shares = @simplex.shares_at(@encode(weights))
+  scaled = whole_weights(weights)
+  whole = F64(sum_of(scaled))
+
+  var worst = 0.0
+  for at, share in shares {
+    worst = max(worst, (F64(share) / F64(@total()) - F64(scaled[at]) / whole).abs())
+  }
+
+  worst
+}
+
+// Finds the list with the largest `error`.
+pub fn ProportionCodec.report(self, lists: [List<F64>]) -> Report fails BadItem {
+  measure(lists, weights => @error(weights))
 }
 
 pub proof fn shares_survive(codec: ProportionCodec, shares: [Int]) {

@@ -10,7 +10,8 @@ import extra/space { Quat }
 import ../grids/hypercube { Axis, Point, Radius }
 import ../grids/search { last_fitting }
 import ./budget { Bits, bits_for, check_budget, max_bits }
-import ./problems { BadSetup, BadValue, UnusedCode }
+import ./problems { BadItem, BadSetup, BadValue, UnusedCode }
+import ./report { Report, measure }
 
 pub type RotationCodec { radius: Radius }
 
@@ -80,6 +81,18 @@ pub fn RotationCodec.decode(self, code: u64) -> Quat<F64> fails UnusedCode {
   unit_quaternion(hypercube.point_at(code, @radius))
 }
 
+// Returns the angle, in radians, of the turn between a rotation and what its code decodes to.
+pub fn RotationCodec.error(self, rotation: Quat<F64>) -> F64 fails BadValue {
+  decoded = unit_quaternion(hypercube.point_at(@encode(rotation), @radius))
+  [x, y, z, w] = rescaled(rotation).inverse().times(decoded).parts
+  2.0 * (x * x + y * y + z * z).sqrt().atan2(w.abs())
+}
+
+// Finds the rotation with the largest `error`.
+pub fn RotationCodec.report(self, rotations: [Quat<F64>]) -> Report fails BadItem {
+  measure(rotations, rotation => @error(rotation))
+}
+
 pub spec fn is_rotation(q: Quat<F64>) -> Bool {
   [x, y, z, w] = q.parts
   x.is_finite()
@@ -97,6 +110,13 @@ pub spec fn is_unit(q: Quat<F64>) -> Bool {
 pub proof fn both_forms_share_a_code(codec: RotationCodec, x: F64, y: F64, z: F64, w: F64) {
   require is_rotation(Quat { parts: [x, y, z, w] })
   claim codec.encode(Quat { parts: [x, y, z, w] }) == codec.encode(Quat { parts: [-x, -y, -z, -w] })
+}
+
+// Divides by the largest component, so that later products neither overflow nor vanish.
+fn rescaled(q: Quat<F64>) -> Quat<F64> {
+  [x, y, z, w] = q.parts
+  largest = max(max(x.abs(), y.abs()), max(z.abs(), w.abs()))
+  Quat { parts: [x / largest, y / largest, z / largest, w / largest] }
 }
 
 fn with_sign(size: Size, sign: F64) -> Int {

@@ -1,4 +1,4 @@
-import packed_units { DirectionCodec, UnusedCode }
+import packed_units { BadItem, DirectionCodec, Report, UnusedCode }
 import random
 import vectors { Vec3, vec3 }
 import extra/space { angle_between }
@@ -110,4 +110,31 @@ test "the middle of a face comes close to the error bound, and stays within it" 
   middle = vec3(1.0, -1.0, 1.0)
   error = angle_between(middle, codec.decode(codec.encode(middle)))
   expect codec.max_error() * 0.99 < error <= codec.max_error()
+}
+
+test "a report finds the worst direction" (bits: Budget, seed: u32) {
+  codec = DirectionCodec.with_bits(bits)
+  var rng = random.new(seed)
+  items = List.filled_by(20, _ => random_direction(edit rng))
+  errors = items.map(item => angle_between(item, codec.decode(codec.encode(item))))
+  report = codec.report(items)
+  expect errors.all(error => error <= report.worst_error + 1e-14)
+  expect report.worst_index is some(at) and errors[at].is_near(report.worst_error, 1e-14)
+}
+
+test "a report on no data, exact data, tied data and bad data" {
+  codec = DirectionCodec.with_bits(3)
+  (up, slanted, zero) = (vec3(0.0, 0.0, 1.0), vec3(1.0, 1.0, 0.0), vec3(0.0, 0.0, 0.0))
+  expect codec.report([]) == Report { worst_error: 0.0, worst_index: none }
+  expect codec.report([up, up]) == Report { worst_error: 0.0, worst_index: 0 }
+  expect codec.report([up, slanted, slanted]).worst_index == 1
+  expect codec.report([up, zero, zero]) fails BadItem { index: 1, problem: :all_zero }
+}
+
+test "an error is the same at any length" {
+  scale = each(F64.from_bits(1), 1.0, F64.max_value())
+  expect DirectionCodec.with_bits(3)
+    .error(vec3(scale, scale, 0.0))
+    .to_degrees()
+    .is_near(45.0, 1e-12)
 }

@@ -1,5 +1,5 @@
 import math
-import packed_units { ProportionCodec, UnusedCode }
+import packed_units { BadItem, ProportionCodec, UnusedCode }
 import random
 
 type PartCount = Int where 1 <= it <= 40
@@ -133,4 +133,23 @@ test "equal weights with one unit to spare come close to the error bound, and st
   weights = List.filled(parts, 0.1)
   error = gaps(codec.decode(codec.encode(weights)), weights)[0]
   expect codec.max_error() * 0.999 < error <= codec.max_error()
+}
+
+test "a report finds the worst list" (parts: PartCount, bits: Budget, seed: u32) {
+  codec = ProportionCodec.with_bits(parts, bits)
+  var rng = random.new(seed)
+  lists = List.filled_by(10, _ => List.filled_by(parts, _ => rng.normal().exp()))
+  errors = lists.map(weights => gaps(codec.decode(codec.encode(weights)), weights))
+  report = codec.report(lists)
+  expect errors.all(list => list.all(gap => gap <= report.worst_error + 1e-15))
+  expect report.worst_index is some(at)
+    and errors[at].any(gap => gap.is_near(report.worst_error, 1e-15))
+}
+
+test "a report names the list that can't be packed" {
+  lists: List<List<F64>> = [[0.5, 0.5], [1.0, 0.0], [1.0]]
+  expect ProportionCodec.with_bits(2, 8).report(lists) fails BadItem {
+    index: 2,
+    problem: :wrong_length(2),
+  }
 }

@@ -1,4 +1,4 @@
-import packed_units { RotationCodec, UnusedCode }
+import packed_units { BadItem, RotationCodec, UnusedCode }
 import random
 import extra/space { Quat }
 
@@ -136,4 +136,25 @@ test "the middle of a cell by the identity comes close to the error bound, and s
   middle = quat(0.5, -0.5, 0.5, radius).normalize() else panic("it isn't zero")
   error = angle_between(middle, codec.decode(codec.encode(middle)))
   expect codec.max_error() * 0.99 < error <= codec.max_error()
+}
+
+test "a report finds the worst rotation" (bits: Budget, seed: u32) {
+  codec = RotationCodec.with_bits(bits)
+  var rng = random.new(seed)
+  items = List.filled_by(20, _ => random_rotation(edit rng))
+  errors = items.map(item => angle_between(item, codec.decode(codec.encode(item))))
+  report = codec.report(items)
+  expect errors.all(error => error <= report.worst_error + 1e-14)
+  expect report.worst_index is some(at) and errors[at].is_near(report.worst_error, 1e-14)
+}
+
+test "a report names the item that can't be packed" {
+  items = [Quat<F64>.identity(), quat(0.0, F64.nan(), 0.0, 1.0)]
+  expect RotationCodec.with_bits(32).report(items) fails BadItem { index: 1, problem: :not_finite }
+}
+
+test "an error is the same at any length, and for both forms" {
+  scale = each(F64.from_bits(1), 1.0, -1.0, F64.max_value() / 4.0)
+  error = RotationCodec.with_bits(6).error(scaled(quat(1.0, 0.0, 0.0, 4.0), scale))
+  expect error.is_near(2.0 * F64(0.25).atan(), 1e-14)
 }
