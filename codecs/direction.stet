@@ -75,6 +75,14 @@ pub fn DirectionCodec.decode(self, code: u64) -> Vec3<F64> fails UnusedCode {
   unit_vector(octahedron.point_at(code, @radius))
 }
 
+// Decodes any number to a valid direction. A spare code wraps around to one that's in use.
+pub fn DirectionCodec.decode_lossy(self, code: u64) -> Vec3<F64> {
+  claim never panics
+  claim is_unit(result)
+
+  unit_vector(octahedron.point_at(code % @code_count(), @radius))
+}
+
 // Returns the angle, in radians, between a direction and what its code decodes to.
 pub fn DirectionCodec.error(self, direction: Vec3<F64>) -> F64 fails BadValue {
   decoded = unit_vector(octahedron.point_at(@encode(direction), @radius))

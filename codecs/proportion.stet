@@ -104,6 +104,14 @@ pub fn ProportionCodec.decode(self, code: u64) -> List<Int> fails UnusedCode {
   @simplex.shares_at(code)
 }
 
+// Decodes any number to valid shares. A spare code wraps around to one that's in use.
+pub fn ProportionCodec.decode_lossy(self, code: u64) -> List<Int> {
+  claim never panics
+  claim is_sharing(result, @parts(), @total())
+
+  @simplex.shares_at(code % @code_count())
+}
+
 // Returns how far off the worst part comes back, as a fraction of the whole.
 pub fn ProportionCodec.error(self, weights: [F64]) -> F64 fails BadValue {
   shares = @simplex.shares_at(@encode(weights))

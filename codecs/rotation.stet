@@ -81,6 +81,14 @@ pub fn RotationCodec.decode(self, code: u64) -> Quat<F64> fails UnusedCode {
   unit_quaternion(hypercube.point_at(code, @radius))
 }
 
+// Decodes any number to a valid rotation. A spare code wraps around to one that's in use.
+pub fn RotationCodec.decode_lossy(self, code: u64) -> Quat<F64> {
+  claim never panics
+  claim is_unit(result)
+
+  unit_quaternion(hypercube.point_at(code % @code_count(), @radius))
+}
+
 // Returns the angle, in radians, of the turn between a rotation and what its code decodes to.
 pub fn RotationCodec.error(self, rotation: Quat<F64>) -> F64 fails BadValue {
   decoded = unit_quaternion(hypercube.point_at(@encode(rotation), @radius))

@@ -138,3 +138,8 @@ test "an error is the same at any length" {
     .to_degrees()
     .is_near(45.0, 1e-12)
 }
+
+test "a lossy decode takes any number, and changes only the spare codes" (bits: Budget, code: u64) {
+  codec = DirectionCodec.with_bits(bits)
+  expect codec.decode_lossy(code) == codec.decode(code % codec.code_count())
+}

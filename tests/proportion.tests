@@ -153,3 +153,8 @@ test "a report names the list that can't be packed" {
     problem: :wrong_length(2),
   }
 }
+
+test "a lossy decode takes any number, and changes only the spare codes" (bits: Budget, code: u64) {
+  codec = ProportionCodec.with_bits(3, bits)
+  expect codec.decode_lossy(code) == codec.decode(code % codec.code_count())
+}

@@ -158,3 +158,8 @@ test "an error is the same at any length, and for both forms" {
   error = RotationCodec.with_bits(6).error(scaled(quat(1.0, 0.0, 0.0, 4.0), scale))
   expect error.is_near(2.0 * F64(0.25).atan(), 1e-14)
 }
+
+test "a lossy decode takes any number, and changes only the spare codes" (bits: Budget, code: u64) {
+  codec = RotationCodec.with_bits(bits)
+  expect codec.decode_lossy(code) == codec.decode(code % codec.code_count())
+}
