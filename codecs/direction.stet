@@ -49,6 +49,8 @@ pub fn DirectionCodec.max_error(self) -> F64 {
 
 // Returns the code of the closest direction. The vector can have any length but zero.
 pub fn DirectionCodec.encode(self, direction: Vec3<F64>) -> u64 fails BadValue {
+  claim never panics
+  claim succeeds == is_direction(direction)
   claim if succeeds { result < @code_count() and result < 1 << @bits() }
 
   Vec3 { x, y, z } = direction
@@ -94,12 +96,26 @@ pub fn DirectionCodec.report(self, directions: [Vec3<F64>]) -> Report fails BadI
   measure(directions, direction => @error(direction))
 }
 
+pub spec fn is_direction(v: Vec3<F64>) -> Bool {
+  v.x.is_finite()
+    and v.y.is_finite()
+    and v.z.is_finite()
+    and (v.x != 0.0 or v.y != 0.0 or v.z != 0.0)
+}
+
 pub spec fn is_unit(v: Vec3<F64>) -> Bool {
   (v.x * v.x + v.y * v.y + v.z * v.z - 1.0).abs() <= 1e-14
 }
 
 // Divides by the largest component, so that later sums and squares neither overflow nor vanish.
 fn rescaled(v: Vec3<F64>) -> Vec3<F64> {
+  claim if is_direction(v) {
+    result.x.abs() <= 1.0
+      and result.y.abs() <= 1.0
+      and result.z.abs() <= 1.0
+      and (result.x.abs() == 1.0 or result.y.abs() == 1.0 or result.z.abs() == 1.0)
+  }
+
   largest = max(v.x.abs(), max(v.y.abs(), v.z.abs()))
   v.map(part => part / largest)
 }
@@ -107,11 +123,13 @@ fn rescaled(v: Vec3<F64>) -> Vec3<F64> {
 // Scales a direction with no negative component onto the octahedron, and tests the corners of the
 // cell that it lands in.
 fn nearest_point(direction: Vec3<F64>, radius: Radius) -> Point {
+  proved require 0.0 <= direction.x <= 1.0, 0.0 <= direction.y <= 1.0, 0.0 <= direction.z <= 1.0
+  proved require direction.x == 1.0 or direction.y == 1.0 or direction.z == 1.0
+  claim never panics
   claim octahedron.is_on_surface(result, radius)
 
   target = direction.scale(F64(radius) / (direction.x + direction.y + direction.z))
-  low_x = target.x.to_int(0, radius) else panic("the target is on the octahedron")
-  low_y = target.y.to_int(0, radius - low_x) else panic("the target is on the octahedron")
+  (low_x, low_y) = cell_of(target.x, target.y, radius)
 
   var best = Point { x: low_x, y: low_y, z: radius - low_x - low_y }
   var best_miss = miss(target, best)
@@ -125,6 +143,18 @@ fn nearest_point(direction: Vec3<F64>, radius: Radius) -> Point {
   }
 
   best
+}
+
+// Rounding may have put the target a little past the face's edge, but never by a whole cell.
+fn cell_of(x: F64, y: F64, radius: Radius) -> (Int, Int) {
+  proved require 0.0 <= x <= 3e9, 0.0 <= y <= 3e9, x + y <= F64(radius) + 0.25
+  claim never panics
+  claim result.0 >= 0 and result.1 >= 0 and result.0 + result.1 <= radius
+
+  low_x = x.to_int() else panic("the target is on the octahedron")
+  low_y = y.to_int() else panic("the target is on the octahedron")
+  prove F64(low_x) <= x and F64(low_y) <= y
+  (low_x, low_y)
 }
 
 // The squared distance from the target to the line through a point, which grows with the angle
