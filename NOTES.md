@@ -17,3 +17,15 @@
 5. The six axis directions and the identity rotation come back exactly.
 6. If I name a tolerance, no value comes back further off than that.
 7. A report gives the true worst error in my data.
+
+## Other rules
+- The numbering of codes is a saved format, and mustn't change. tests/format.tests pins it.
+- A total is at most 2^53, where floats stop telling whole shares apart. So two parts use at most 54
+  bits of a budget, and one part uses none.
+- If two parts have an equal right to a unit, the earlier one gets it.
+- A decoded quaternion is the form whose largest component is positive (the first, in a tie).
+- A tolerance that 64 bits can't keep is refused, and the failure gives the finest that they can.
+- A report names the first of the items that tie for the worst error. With no items, its error is 0
+  and it names none. It fails at the first item that can't be packed, and gives its index.
+- The number of parts has no limit but memory. A codec's table grows with it, so check a number that
+  comes from outside before making a codec for it.
