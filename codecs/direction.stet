@@ -153,7 +153,6 @@ fn cell_of(x: F64, y: F64, radius: Radius) -> (Int, Int) {
 
   low_x = x.to_int() else panic("the target is on the octahedron")
   low_y = y.to_int() else panic("the target is on the octahedron")
-  prove F64(low_x) <= x and F64(low_y) <= y
   (low_x, low_y)
 }
 

@@ -132,6 +132,7 @@ proof fn formulas(n: Int) {
   claim 2 * ways_below(2, n) == n * (n + 1)
   claim 6 * ways_below(3, n) == n * (n + 1) * (n + 2)
 
+  // Each formula follows from the one before it.
   one_more_part(1, n)
   one_more_part(2, n)
   one_more_part(3, n)

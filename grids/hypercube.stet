@@ -98,7 +98,6 @@ fn kept_at(face: Axis, place: Int, radius: Radius) -> [Int; 3] {
     base(face, 0, radius) * base(face, 1, radius),
     base(face, 2, radius),
   )
-  proof quotient_is_below(rest, base(face, 0, radius), base(face, 1, radius))
   [
     rest / base(face, 1, radius) - reach(face, 0, radius),
     rest % base(face, 1, radius) - reach(face, 1, radius),

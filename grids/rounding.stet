@@ -38,22 +38,19 @@ pub fn round_to_shares(weights: [Weight], total: Total) -> List<Int> {
   var shares = List.filled(weights.size, 0), shortfalls = List.filled(weights.size, i128(0))
   var spare: Int = total
   for at, weight in weights {
-    invariant shares.size == weights.size and shortfalls.size == weights.size
+    // Each share so far is its exact part, rounded down.
     invariant every i in 0..at {
       shortfalls[i] == shortfall(shares[i], weights[i], whole, total)
         and shares[i] >= 0
         and 0 <= shortfalls[i] < whole
     }
 
-    invariant every i in at..weights.size { shares[i] == 0 and shortfalls[i] == 0 }
     invariant spare == total - shares.sum() and 0 <= spare <= total
     invariant shortfalls.sum() >= 0
     invariant shortfalls.sum() == weights[..at].sum() * total - shares.sum() * whole
 
     exact = i128(weight) * total
     share = exact / whole
-    prove weights[..at].sum() + weight <= whole
-    proof share_is_spare(share, shares.sum(), weights[..at].sum(), weight, whole, total)
     shares[at] = Int(share)
     shortfalls[at] = exact - share * whole
     spare -= Int(share)
@@ -62,7 +59,6 @@ pub fn round_to_shares(weights: [Weight], total: Total) -> List<Int> {
   // The spare units are fewer than the parts, and no more than the total. One of those is at most
   // 34 when the codes fit in 64 bits, so a scan for each unit is quicker than a sort.
   while spare > 0 {
-    invariant shares.size == weights.size and shortfalls.size == weights.size
     invariant every i in 0..weights.size {
       shortfalls[i] == shortfall(shares[i], weights[i], whole, total)
         and shares[i] >= 0
@@ -103,11 +99,4 @@ fn find_largest(numbers: [i128]) -> Size {
   }
 
   largest
-}
-
-// Shares that are rounded down never add up to more than the total.
-proof fn share_is_spare(share: Int, given: Int, counted: Int, weight: Int, whole: Int, total: Int) {
-  require whole > 0, total > 0, counted + weight <= whole
-  require given * whole <= counted * total, share * whole <= weight * total
-  claim given + share <= total
 }

@@ -34,7 +34,6 @@ pub fn Simplex.new(parts: Parts, total: Total) -> Simplex? {
   claim if result is some(simplex) { simplex.parts == parts and simplex.total == total }
 
   code_count = try ways_to_share(parts, total)
-  proof ways_only_grow(parts - 1, total, parts - 1, total + 1)
   Simplex { parts, total, code_count, ways: WaysTable.new(parts - 1, total) }
 }
 
@@ -66,6 +65,8 @@ pub fn Simplex.shares_at(self, code: u64) -> List<Int> {
   for at in 0..@parts - 1 {
     invariant is_sharing(shares, at, @total - left) and 0 <= left <= @total
     invariant first_code(shares, @parts, @total) + rest == code
+
+    // What remains of the code numbers one way for the remaining parts to share what's left.
     invariant rest < ways_below(@parts - 1 - at, left + 1)
 
     later_parts = @parts - 1 - at
@@ -107,8 +108,6 @@ pub proof fn same_code_same_shares(a: [Int], b: [Int], total: Int, count: Int) {
     if left_b < left_a {
       ways_only_grow(a.size - count, left_b + 1, a.size - count, left_a)
     }
-
-    prove left_a == left_b
   }
 }
 
