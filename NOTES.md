@@ -19,7 +19,7 @@
 7. A report gives the true worst error in my data.
 
 ## Other rules
-- The numbering of codes is a saved format, and mustn't change. tests/format.tests pins it.
+- The numbering of codes and the grid that each budget gets are a saved format, and mustn't change.
 - A total is at most 2^53, where floats stop telling whole shares apart. So two parts use at most 54
   bits of a budget, and one part uses none.
 - If two parts have an equal right to a unit, the earlier one gets it.
