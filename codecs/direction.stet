@@ -11,20 +11,25 @@ import ./problems { BadItem, BadSetup, BadValue, UnusedCode }
 import ./report { Report, measure }
 
 pub type DirectionCodec { radius: Radius }
+  claim octahedron.is_finest(@radius, bits_for(octahedron.point_count(@radius)))
 
 // Returns the finest codec whose codes fit in `bits`, which can be from 3 to 64.
 pub fn DirectionCodec.with_bits(bits: Int) -> DirectionCodec fails BadSetup {
   claim succeeds == (3 <= bits <= 64)
-  claim if succeeds { result.bits() <= bits }
+  claim if succeeds {
+    result.bits() <= bits and octahedron.is_finest(result.radius, bits)
+  }
 
   check_budget(bits, octahedron.point_count(1))
-  radius = last_fitting(1, octahedron.max_radius, r => bits_for(octahedron.point_count(r)) <= bits)
-  DirectionCodec { radius }
+  DirectionCodec { radius: largest_radius(bits) }
 }
 
 // Returns the codec with the fewest bits whose `max_error` is within an angle.
 pub fn DirectionCodec.with_tolerance(radians: F64) -> DirectionCodec fails BadSetup {
   claim if succeeds { result.max_error() <= radians }
+  claim every bits in 3..=max_bits {
+    if DirectionCodec.with_bits(bits).max_error() <= radians { succeeds and result.bits() <= bits }
+  }
 
   for bits in 3..=max_bits {
     codec = DirectionCodec.with_bits(bits)
@@ -105,6 +110,24 @@ pub spec fn is_direction(v: Vec3<F64>) -> Bool {
 
 pub spec fn is_unit(v: Vec3<F64>) -> Bool {
   (v.x * v.x + v.y * v.y + v.z * v.z - 1.0).abs() <= 1e-14
+}
+
+pub proof fn bits_rebuild_the_codec(codec: DirectionCodec) {
+  claim DirectionCodec.with_bits(codec.bits()) == codec
+}
+
+fn largest_radius(bits: Bits) -> Radius {
+  proved require bits >= 3
+
+  spec width = bits_for(octahedron.point_count(result))
+  claim octahedron.is_finest(result, bits)
+  claim width <= bits and octahedron.is_finest(result, width)
+
+  radius = last_fitting(1, octahedron.max_radius, r => bits_for(octahedron.point_count(r)) <= bits)
+  prove bits_for(octahedron.point_count(radius)) <= bits
+  prove radius == octahedron.max_radius or bits_for(octahedron.point_count(radius + 1)) > bits
+  prove 1 << bits_for(octahedron.point_count(radius)) <= 1 << bits <= 1 << 64
+  radius
 }
 
 // Divides by the largest component, so that later sums and squares neither overflow nor vanish.

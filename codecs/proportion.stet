@@ -17,6 +17,7 @@ pub type ProportionCodec { simplex: Simplex }
 pub fn ProportionCodec.with_bits(parts: Int, bits: Int) -> ProportionCodec fails BadSetup {
   claim succeeds == (0 <= bits <= 64 and Parts.of(parts) is some(n) and n <= 1 << bits)
   claim if succeeds { result.parts() == parts and result.bits() <= bits }
+  claim if succeeds { is_largest_total(result.total(), parts, bits) }
 
   part_count = Parts.of(parts) else fail :bad_part_count
   check_budget(bits, u64(part_count))  // With a total of 1, there's a code for each part.
@@ -40,6 +41,11 @@ pub fn ProportionCodec.with_total(parts: Int, total: Int) -> ProportionCodec fai
 // as 0.01 for one percentage point.
 pub fn ProportionCodec.with_tolerance(parts: Int, fraction: F64) -> ProportionCodec fails BadSetup {
   claim if succeeds { result.parts() == parts and result.max_error() <= fraction }
+  claim every bits in 0..=max_bits {
+    if ProportionCodec.with_bits(parts, bits) returns codec and codec.max_error() <= fraction {
+      succeeds and result.bits() <= bits
+    }
+  }
 
   part_count = Parts.of(parts) else fail :bad_part_count
   for bits in bits_for(u64(part_count))..=max_bits {
@@ -131,6 +137,11 @@ pub fn ProportionCodec.report(self, lists: [List<F64>]) -> Report fails BadItem 
   measure(lists, weights => @error(weights))
 }
 
+// A total that's larger by one isn't allowed, or has too many codes for `bits`.
+pub spec fn is_largest_total(total: Int, parts: Int, bits: Bits) -> Bool {
+  total == 1 << 53 or ways_below(parts - 1, total + 2) >= min((1 << bits) + 1, 1 << 64)
+}
+
 pub proof fn shares_survive(codec: ProportionCodec, shares: [Int]) {
   claim if codec.encode_shares(shares) returns code { codec.decode(code) == shares }
 
@@ -146,6 +157,7 @@ pub proof fn code_survives(codec: ProportionCodec, code: u64) {
 fn largest_total(parts: Parts, bits: Bits) -> Total {
   proved require parts <= 1 << bits
   claim ways_to_share(parts, result) is some(ways) and bits_for(ways) <= bits
+  claim is_largest_total(result, parts, bits)
 
   proof counting.one_unit_has_a_way_for_each_part(parts)
   last_fitting(1, max_total, total => {

@@ -14,20 +14,25 @@ import ./problems { BadItem, BadSetup, BadValue, UnusedCode }
 import ./report { Report, measure }
 
 pub type RotationCodec { radius: Radius }
+  claim hypercube.is_finest(@radius, bits_for(hypercube.code_count(@radius)))
 
 // Returns the finest codec whose codes fit in `bits`, which can be from 6 to 64.
 pub fn RotationCodec.with_bits(bits: Int) -> RotationCodec fails BadSetup {
   claim succeeds == (6 <= bits <= 64)
-  claim if succeeds { result.bits() <= bits }
+  claim if succeeds {
+    result.bits() <= bits and hypercube.is_finest(result.radius, bits)
+  }
 
   check_budget(bits, hypercube.code_count(1))
-  radius = last_fitting(1, hypercube.max_radius, r => bits_for(hypercube.code_count(r)) <= bits)
-  RotationCodec { radius }
+  RotationCodec { radius: largest_radius(bits) }
 }
 
 // Returns the codec with the fewest bits whose `max_error` is within an angle.
 pub fn RotationCodec.with_tolerance(radians: F64) -> RotationCodec fails BadSetup {
   claim if succeeds { result.max_error() <= radians }
+  claim every bits in 6..=max_bits {
+    if RotationCodec.with_bits(bits).max_error() <= radians { succeeds and result.bits() <= bits }
+  }
 
   for bits in 6..=max_bits {
     codec = RotationCodec.with_bits(bits)
@@ -118,6 +123,24 @@ pub spec fn is_unit(q: Quat<F64>) -> Bool {
 pub proof fn both_forms_share_a_code(codec: RotationCodec, x: F64, y: F64, z: F64, w: F64) {
   require is_rotation(Quat { parts: [x, y, z, w] })
   claim codec.encode(Quat { parts: [x, y, z, w] }) == codec.encode(Quat { parts: [-x, -y, -z, -w] })
+}
+
+pub proof fn bits_rebuild_the_codec(codec: RotationCodec) {
+  claim RotationCodec.with_bits(codec.bits()) == codec
+}
+
+fn largest_radius(bits: Bits) -> Radius {
+  proved require bits >= 6
+
+  spec width = bits_for(hypercube.code_count(result))
+  claim hypercube.is_finest(result, bits)
+  claim width <= bits and hypercube.is_finest(result, width)
+
+  radius = last_fitting(1, hypercube.max_radius, r => bits_for(hypercube.code_count(r)) <= bits)
+  prove bits_for(hypercube.code_count(radius)) <= bits
+  prove radius == hypercube.max_radius or bits_for(hypercube.code_count(radius + 1)) > bits
+  prove 1 << bits_for(hypercube.code_count(radius)) <= 1 << bits <= 1 << 64
+  radius
 }
 
 // Divides by the largest component, so that later products neither overflow nor vanish.

@@ -22,7 +22,18 @@ pub spec fn are_opposite(a: Point, b: Point) -> Bool {
   a.x == -b.x and a.y == -b.y and a.z == -b.z and a.w == -b.w
 }
 
-pub fn code_count(radius: Radius) -> u64 { face_start(3, radius) + u64(face_size(3, radius)) }
+pub spec fn exact_count(radius: Int) -> Int { 32 * radius * radius * radius + 8 * radius }
+
+// The codes fit in `bits`, and those of the next larger cube don't.
+pub spec fn is_finest(radius: Int, bits: Size) -> Bool {
+  exact_count(radius) <= 1 << bits < exact_count(radius + 1)
+}
+
+pub fn code_count(radius: Radius) -> u64 {
+  claim result == exact_count(radius)
+
+  face_start(3, radius) + u64(face_size(3, radius))
+}
 
 pub fn code_of(point: Point, radius: Radius) -> u64 {
   proved require is_on_surface(point, radius)

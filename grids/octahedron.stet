@@ -15,7 +15,18 @@ pub spec fn is_on_surface(point: Point, radius: Int) -> Bool {
   point.x.abs() + point.y.abs() + point.z.abs() == radius
 }
 
-pub fn point_count(radius: Radius) -> u64 { 4 * u64(radius * radius) + 2 }
+pub spec fn exact_count(radius: Int) -> Int { 4 * radius * radius + 2 }
+
+// The codes fit in `bits`, and those of the next larger octahedron don't.
+pub spec fn is_finest(radius: Int, bits: Size) -> Bool {
+  exact_count(radius) <= 1 << bits < exact_count(radius + 1)
+}
+
+pub fn point_count(radius: Radius) -> u64 {
+  claim result == exact_count(radius)
+
+  4 * u64(radius * radius) + 2
+}
 
 pub fn code_of(point: Point, radius: Radius) -> u64 {
   proved require is_on_surface(point, radius)
