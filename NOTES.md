@@ -23,6 +23,11 @@
 - A total is at most 2^53, where floats stop telling whole shares apart. So two parts use at most 54
   bits of a budget, and one part uses none.
 - If two parts have an equal right to a unit, the earlier one gets it.
+- If two codes are equally close, a direction gets the grid point with the smaller |y|, and then the
+  smaller |x|, so (1, 1, 0) in 3 bits becomes (1, 0, 0). A rotation gets the one whose kept components
+  are smaller, comparing from w back to x. Distances are floats, so rounding can settle an exact tie
+  first, as for (1, 4, 4) in 6 bits. Either way, a value's code is the same on every machine, and
+  mustn't change.
 - A decoded quaternion is the form whose largest component is positive (the first, in a tie).
 - A tolerance that 64 bits can't keep is refused, and the failure gives the finest that they can.
 - A report names the first of the items that tie for the worst error. With no items, its error is 0

@@ -25,11 +25,23 @@ pub spec fn is_closest(shares: [Int], weights: [Weight], total: Int) -> Bool {
   }
 }
 
-// If two parts have an equal right to a unit, the earlier one gets it.
+// If two parts have an equal right to a unit, the earlier one gets it. So moving a unit to an
+// earlier share would always take them further off.
+pub spec fn favors_earlier(shares: [Int], weights: [Weight], total: Int) -> Bool {
+  whole = weights.sum()
+  shares.size == weights.size and every i, weight in weights {
+    short = shortfall(shares[i], weight, whole, total)
+    every j in i + 1..weights.size {
+      short - shortfall(shares[j], weights[j], whole, total) < whole
+    }
+  }
+}
+
 pub fn round_to_shares(weights: [Weight], total: Total) -> List<Int> {
   proved require weights.sum() > 0
   claim result.sum() == total and every share in result { share >= 0 }
   claim is_closest(result, weights, total)
+  claim favors_earlier(result, weights, total)
   claim every i, weight in weights {
     if weight == 0 { result[i] == 0 }
   }
@@ -66,7 +78,7 @@ pub fn round_to_shares(weights: [Weight], total: Total) -> List<Int> {
     }
 
     invariant every i in 0..weights.size {
-      every j in 0..weights.size { shortfalls[i] - shortfalls[j] <= whole }
+      every j in 0..weights.size { shortfalls[i] - shortfalls[j] + Int(i < j) <= whole }
     }
 
     invariant spare >= 0 and spare == total - shares.sum() and shortfalls.sum() == spare * whole
@@ -92,6 +104,7 @@ pub fn sum_of(weights: [Weight]) -> i128 {
 fn find_largest(numbers: [i128]) -> Size {
   proved require numbers.size > 0
   claim result < numbers.size and every number in numbers { number <= numbers[result] }
+  claim every at in 0..result { numbers[at] < numbers[result] }
 
   var largest = 0
   for at in 1..numbers.size {

@@ -57,6 +57,30 @@ test "on a fine grid, no code nearby is closer" (bits: Budget, seed: u32) {
   }
 }
 
+test "a tie goes to the smaller y, and then to the smaller x, in every octant" {
+  codec = DirectionCodec.with_bits(3)
+  (x, y, z) = (each(1.0, -1.0), each(1.0, -1.0), each(1.0, -1.0))
+  expect codec.decode(codec.encode(vec3(x, y, 0.0))) == vec3(x, 0.0, 0.0)
+  for tied in [vec3(x, 0.0, z), vec3(0.0, y, z), vec3(x, y, z)] {
+    expect codec.decode(codec.encode(tied)) == vec3(0.0, 0.0, z)
+  }
+}
+
+test "a tie goes the same way on a fine grid" {
+  // The radius is 2 * low + 1.
+  (bits, low) = each((16, 63.0), (32, 16_383.0), (64, 1_073_741_823.0))
+  codec = DirectionCodec.with_bits(bits)
+  expect codec.encode(vec3(1.0, 1.0, 0.0)) == codec.encode(vec3(low + 1.0, low, 0.0))
+  expect codec.encode(vec3(1.0, 0.0, 1.0)) == codec.encode(vec3(low, 0.0, low + 1.0))
+  expect codec.encode(vec3(0.0, 1.0, 1.0)) == codec.encode(vec3(0.0, low, low + 1.0))
+}
+
+test "rounding can settle a tie first" {
+  // (0, 1, 2) is exactly as close, but its distance comes out larger in the last place.
+  codec = DirectionCodec.with_bits(6)
+  expect codec.encode(vec3(1.0, 4.0, 4.0)) == codec.encode(vec3(0.0, 2.0, 1.0))
+}
+
 test "a decoded direction has unit length, and gets its code again" (bits: Budget, number: u64) {
   codec = DirectionCodec.with_bits(bits)
   code = number % codec.code_count()

@@ -152,3 +152,21 @@ test "saved lists keep their meaning, at every budget" {
 
   expect fingerprint(shares) == 0xaef3_c1c0_763b_43af
 }
+
+// Small whole numbers often tie, so this also pins the ties that rounding settles.
+test "packing the same values again gives the same codes, at every budget" {
+  parts = [0.0, 1.0, -3.0, 4.0]
+  var codes = List<u64>()
+  for bits in 6..=64 {
+    (directions, rotations) = (DirectionCodec.with_bits(bits), RotationCodec.with_bits(bits))
+    lists = ProportionCodec.with_bits(4, bits)
+    for n in 1..256 {
+      (x, y, z, w) = (parts[n % 4], parts[n / 4 % 4], parts[n / 16 % 4], parts[n / 64])
+      if w == 0.0 { codes.push(directions.encode(vec3(x, y, z))) }
+      codes.push(rotations.encode(Quat { parts: [x, y, z, w] }))
+      codes.push(lists.encode([x, y, z, w].map(part => part.abs() / 10.0)))
+    }
+  }
+
+  expect fingerprint(codes.map(code => Int.wrap(code))) == 0x74ac_8f8e_970c_ea1d
+}

@@ -10,6 +10,10 @@ fn scaled(q: Quat<F64>, by: F64) -> Quat<F64> {
   quat(q.parts[0] * by, q.parts[1] * by, q.parts[2] * by, q.parts[3] * by)
 }
 
+fn shifted(parts: [F64; 4], by: Size) -> Quat<F64> {
+  quat(parts[by % 4], parts[(by + 1) % 4], parts[(by + 2) % 4], parts[(by + 3) % 4])
+}
+
 fn random_rotation(edit rng: random.Rng) -> Quat<F64> {
   // Some components are zero, tiny or tied, which puts the rotation on or near an edge.
   part = [0.0, 1.0, -1.0, 1e-9, rng.normal(), rng.normal(), rng.normal(), rng.normal()]
@@ -76,6 +80,19 @@ test "on a fine grid, no code nearby is closer" (bits: Budget, seed: u32) {
     for edit part in nearby.parts { part += rng.normal() * picked }
     expect picked <= angle_between(rotation, codec.decode(codec.encode(nearby))) + 1e-14
   }
+}
+
+test "a tie goes to the smaller kept components, on every face" {
+  (bits, tied, winner, loser) = each(
+    (6, [1.0, 1.0, 1.0, 3.0], [0.0, 0.0, 0.0, 1.0], [1.0, 1.0, 1.0, 1.0]),
+    (12, [2.0, -2.0, 5.0, 7.0], [1.0, -1.0, 3.0, 5.0], [2.0, -2.0, 4.0, 5.0]),
+  )
+
+  (codec, shift) = (RotationCodec.with_bits(bits), each(0..4))
+  (rotation, picked, other) = (shifted(tied, shift), shifted(winner, shift), shifted(loser, shift))
+  expect angle_between(rotation, picked).is_near(angle_between(rotation, other), 1e-15)
+  expect codec.encode(rotation) == codec.encode(picked)
+  expect codec.encode(rotation) != codec.encode(other)
 }
 
 test "a decoded rotation has unit length, and gets its code again" (bits: Budget, number: u64) {
