@@ -2,6 +2,8 @@
 
 must only panic explicitly
 
+part proofs/direction
+
 import vectors { Vec3, vec3 }
 import extra/space { angle_between }
 import ../grids/octahedron { Point, Radius }
@@ -57,6 +59,10 @@ pub fn DirectionCodec.encode(self, direction: Vec3<F64>) -> u64 fails BadValue {
   claim never panics
   claim succeeds == is_direction(direction)
   claim if succeeds { result < @code_count() and result < 1 << @bits() }
+  claim if succeeds {
+    picked = mirrored(octahedron.point_at(result, @radius), direction)
+    is_closest_corner(picked, place_of(direction, @radius), @radius)
+  }
 
   Vec3 { x, y, z } = direction
   if not (x.is_finite() and y.is_finite() and z.is_finite()) { fail :not_finite }
@@ -70,13 +76,17 @@ pub fn DirectionCodec.encode(self, direction: Vec3<F64>) -> u64 fails BadValue {
     z: if z < 0.0 { -nearest.z } else { nearest.z },
   }
 
+  proof octahedron.point_survives(point, @radius)
+  prove mirrored(point, direction) == nearest
   octahedron.code_of(point, @radius)
 }
 
 // Returns the unit vector that a code stands for.
 pub fn DirectionCodec.decode(self, code: u64) -> Vec3<F64> fails UnusedCode {
   claim succeeds == (code < @code_count())
-  claim if succeeds { is_unit(result) }
+  claim if succeeds {
+    is_unit(result) and points_at(result, octahedron.point_at(code, @radius))
+  }
 
   if code >= @code_count() { fail UnusedCode { code, code_count: @code_count() } }
   unit_vector(octahedron.point_at(code, @radius))
@@ -110,6 +120,73 @@ pub spec fn is_direction(v: Vec3<F64>) -> Bool {
 
 pub spec fn is_unit(v: Vec3<F64>) -> Bool {
   (v.x * v.x + v.y * v.y + v.z * v.z - 1.0).abs() <= 1e-14
+}
+
+// A unit vector times a point's length is that point, up to rounding.
+pub spec fn points_at(v: Vec3<F64>, point: Point) -> Bool {
+  line = vec3(F64(point.x), F64(point.y), F64(point.z))
+  length = line.length_squared().sqrt()
+  (v.x * length - line.x).abs() <= 1e-15 * length
+    and (v.y * length - line.y).abs() <= 1e-15 * length
+    and (v.z * length - line.z).abs() <= 1e-15 * length
+}
+
+// Flips a point in each axis where the direction is negative.
+pub spec fn mirrored(point: Point, direction: Vec3<F64>) -> Point {
+  require point.x.abs() + point.y.abs() + point.z.abs() <= octahedron.max_radius
+
+  Point {
+    x: if direction.x < 0.0 { -point.x } else { point.x },
+    y: if direction.y < 0.0 { -point.y } else { point.y },
+    z: if direction.z < 0.0 { -point.z } else { point.z },
+  }
+}
+
+// Where a direction meets the octahedron, once it's mirrored into the positive octant.
+pub spec fn place_of(v: Vec3<F64>, radius: Radius) -> Vec3<F64> {
+  largest = max(v.x.abs(), max(v.y.abs(), v.z.abs()))
+  (x, y, z) = ((v.x / largest).abs(), (v.y / largest).abs(), (v.z / largest).abs())
+  vec3(x, y, z).scale(F64(radius) / (x + y + z))
+}
+
+// A place's neighbors are the corners of its cell: x and y are each rounded down, or one more.
+pub spec fn is_corner(point: Point, place: Vec3<F64>, radius: Radius) -> Bool {
+  low_x = place.x.to_int() else return false
+  low_y = place.y.to_int() else return false
+  0 <= point.x - low_x <= 1
+    and 0 <= point.y - low_y <= 1
+    and point.z >= 0
+    and point.x + point.y + point.z == radius
+}
+
+// The squared distance from a place to the line through a point, by Pythagoras. The unit is a cell.
+pub spec fn squared_distance(place: Vec3<F64>, point: Point) -> F64 {
+  opaque
+
+  line = vec3(F64(point.x), F64(point.y), F64(point.z))
+  gap = place - line
+  gap.length_squared() - gap.dot(line) * gap.dot(line) / line.length_squared()
+}
+
+// No other corner is closer by more than rounding can hide.
+pub spec fn is_closest_corner(point: Point, place: Vec3<F64>, radius: Radius) -> Bool {
+  is_corner(point, place, radius) and every other: Point {
+    if is_corner(other, place, radius) {
+      squared_distance(place, point) <= squared_distance(place, other) + 1e-11
+    }
+  }
+}
+
+// In a tie, the corner with the smaller y wins, and then the one with the smaller x.
+spec fn beats(a: Point, b: Point, place: Vec3<F64>) -> Bool {
+  wins_tie = a.y < b.y or (a.y == b.y and a.x < b.x)
+  miss(place, a) < miss(place, b) or (miss(place, a) == miss(place, b) and wins_tie)
+}
+
+spec fn is_unbeaten(point: Point, place: Vec3<F64>, radius: Radius) -> Bool {
+  is_corner(point, place, radius) and every other: Point {
+    if is_corner(other, place, radius) { not beats(other, point, place) }
+  }
 }
 
 pub proof fn bits_rebuild_the_codec(codec: DirectionCodec) {
@@ -151,12 +228,23 @@ fn nearest_point(direction: Vec3<F64>, radius: Radius) -> Point {
   claim never panics
   claim octahedron.is_on_surface(result, radius)
 
+  spec place = direction.scale(F64(radius) / (direction.x + direction.y + direction.z))
+  claim is_unbeaten(result, place, radius) and is_closest_corner(result, place, radius)
+
   target = direction.scale(F64(radius) / (direction.x + direction.y + direction.z))
+  prove is_on_face(target, radius)
   (low_x, low_y) = cell_of(target.x, target.y, radius)
 
   var best = Point { x: low_x, y: low_y, z: radius - low_x - low_y }
   var best_miss = miss(target, best)
   for corner in 1..4 {
+    invariant is_corner(best, target, radius) and identical(best_miss, miss(target, best))
+    invariant every other: Point {
+      if is_corner(other, target, radius) and (other.x - low_x) + 2 * (other.y - low_y) < corner {
+        not beats(other, best, target)
+      }
+    }
+
     (x, y) = (low_x + corner % 2, low_y + corner / 2)
     candidate = Point { x, y, z: radius - x - y }
     candidate_miss = miss(target, candidate)
@@ -165,6 +253,7 @@ fn nearest_point(direction: Vec3<F64>, radius: Radius) -> Point {
     }
   }
 
+  proof unbeaten_is_closest(best, target, radius)
   best
 }
 
@@ -189,6 +278,7 @@ fn miss(target: Vec3<F64>, point: Point) -> F64 {
 fn unit_vector(point: Point) -> Vec3<F64> {
   proved require 1 <= point.x.abs() + point.y.abs() + point.z.abs() <= octahedron.max_radius
   claim is_unit(result)
+  claim points_at(result, point)
 
   (x, y, z) = (F64(point.x), F64(point.y), F64(point.z))
   length = (x * x + y * y + z * z).sqrt()
