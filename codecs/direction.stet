@@ -10,6 +10,7 @@ import ../grids/octahedron { Point, Radius }
 import ../grids/search { last_fitting }
 import ./budget { Bits, bits_for, check_budget, max_bits }
 import ./problems { BadItem, BadSetup, BadValue, UnusedCode }
+import ./proofs/estimates { is_about, order_is_kept }
 import ./report { Report, measure }
 
 pub type DirectionCodec { radius: Radius }

@@ -6,11 +6,15 @@
 
 must only panic explicitly
 
+part proofs/rotation
+
+import vectors { Vec3, vec3 }
 import extra/space { Quat }
 import ../grids/hypercube { Axis, Point, Radius }
 import ../grids/search { last_fitting }
 import ./budget { Bits, bits_for, check_budget, max_bits }
 import ./problems { BadItem, BadSetup, BadValue, UnusedCode }
+import ./proofs/estimates { is_about, order_is_kept }
 import ./report { Report, measure }
 
 pub type RotationCodec { radius: Radius }
@@ -60,6 +64,11 @@ pub fn RotationCodec.encode(self, rotation: Quat<F64>) -> u64 fails BadValue {
   claim never panics
   claim succeeds == is_rotation(rotation)
   claim if succeeds { result < @code_count() and result < 1 << @bits() }
+  claim if succeeds {
+    picked = hypercube.point_at(result, @radius)
+    is_closest(mirrored(picked, rotation), rotation, @radius)
+      or is_closest(mirrored(opposite(picked), rotation), rotation, @radius)
+  }
 
   [x, y, z, w] = rotation.parts
   if not (x.is_finite() and y.is_finite() and z.is_finite() and w.is_finite()) { fail :not_finite }
@@ -74,13 +83,18 @@ pub fn RotationCodec.encode(self, rotation: Quat<F64>) -> u64 fails BadValue {
     w: with_sign(nearest.w, w),
   }
 
+  proof hypercube.point_survives(point, @radius)
+  prove mirrored(point, rotation) == nearest
+  prove is_closest(nearest, rotation, @radius)
   hypercube.code_of(point, @radius)
 }
 
 // Returns the unit quaternion that a code stands for. Its largest component is positive.
 pub fn RotationCodec.decode(self, code: u64) -> Quat<F64> fails UnusedCode {
   claim succeeds == (code < @code_count())
-  claim if succeeds { is_unit(result) }
+  claim if succeeds {
+    is_unit(result) and points_at(result, hypercube.point_at(code, @radius))
+  }
 
   if code >= @code_count() { fail UnusedCode { code, code_count: @code_count() } }
   unit_quaternion(hypercube.point_at(code, @radius))
@@ -118,6 +132,109 @@ pub spec fn is_rotation(q: Quat<F64>) -> Bool {
 pub spec fn is_unit(q: Quat<F64>) -> Bool {
   [x, y, z, w] = q.parts
   (x * x + y * y + z * z + w * w - 1.0).abs() <= 1e-14
+}
+
+// A unit quaternion times a point's length is that point, up to rounding.
+pub spec fn points_at(q: Quat<F64>, point: Point) -> Bool {
+  (x, y, z, w) = (F64(point.x), F64(point.y), F64(point.z), F64(point.w))
+  length = (x * x + y * y + z * z + w * w).sqrt()
+  (q.parts[0] * length - x).abs() <= 1e-15 * length
+    and (q.parts[1] * length - y).abs() <= 1e-15 * length
+    and (q.parts[2] * length - z).abs() <= 1e-15 * length
+    and (q.parts[3] * length - w).abs() <= 1e-15 * length
+}
+
+pub spec fn opposite(point: Point) -> Point {
+  require is_in_range(point)
+
+  Point { x: -point.x, y: -point.y, z: -point.z, w: -point.w }
+}
+
+// Flips a point in each axis where the quaternion is negative.
+pub spec fn mirrored(point: Point, q: Quat<F64>) -> Point {
+  require is_in_range(point)
+
+  Point {
+    x: if q.parts[0] < 0.0 { -point.x } else { point.x },
+    y: if q.parts[1] < 0.0 { -point.y } else { point.y },
+    z: if q.parts[2] < 0.0 { -point.z } else { point.z },
+    w: if q.parts[3] < 0.0 { -point.w } else { point.w },
+  }
+}
+
+pub spec fn is_in_range(point: Point) -> Bool {
+  max(max(point.x.abs(), point.y.abs()), max(point.z.abs(), point.w.abs())) <= hypercube.max_radius
+}
+
+// A mirrored point is on the face of the quaternion's first largest component, and is the closest
+// corner of the cell that the other three land in.
+pub spec fn is_closest(point: Point, q: Quat<F64>, radius: Radius) -> Bool {
+  (x, y, z, w) = (q.parts[0].abs(), q.parts[1].abs(), q.parts[2].abs(), q.parts[3].abs())
+  largest = max(max(x, y), max(z, w))
+  if x == largest {
+    point.x == radius
+      and is_closest_corner([point.y, point.z, point.w], place_of([y, z, w], x, radius), radius)
+  } else if y == largest {
+    point.y == radius
+      and is_closest_corner([point.x, point.z, point.w], place_of([x, z, w], y, radius), radius)
+  } else if z == largest {
+    point.z == radius
+      and is_closest_corner([point.x, point.y, point.w], place_of([x, y, w], z, radius), radius)
+  } else {
+    point.w == radius
+      and is_closest_corner([point.x, point.y, point.z], place_of([x, y, z], w, radius), radius)
+  }
+}
+
+// Where a quaternion meets the face of its dropped component.
+pub spec fn place_of(kept: [F64; 3], dropped: F64, radius: Radius) -> [F64; 3] {
+  r = F64(radius)
+  [kept[0] / dropped * r, kept[1] / dropped * r, kept[2] / dropped * r]
+}
+
+// A place's neighbors are the corners of its cell: each component is rounded down, or one more.
+pub spec fn is_corner(corner: [Int; 3], place: [F64; 3], radius: Radius) -> Bool {
+  is_beside(corner[0], place[0], radius)
+    and is_beside(corner[1], place[1], radius)
+    and is_beside(corner[2], place[2], radius)
+}
+
+pub spec fn is_beside(whole: Int, position: F64, radius: Radius) -> Bool {
+  position.to_int() is some(low) and 0 <= whole - min(low, radius - 1) <= 1
+}
+
+// The squared distance from a place to the line through a corner, by Lagrange's identity. The unit
+// is a cell.
+pub spec fn squared_distance(place: [F64; 3], corner: [Int; 3], radius: Radius) -> F64 {
+  opaque
+
+  (line, r) = (vec3(F64(corner[0]), F64(corner[1]), F64(corner[2])), F64(radius))
+  gap = vec3(place[0], place[1], place[2]) - line
+  (line.cross(gap).length_squared() + gap.scale(r).length_squared())
+    / (line.length_squared() + r * r)
+}
+
+// No other corner is closer by more than rounding can hide.
+pub spec fn is_closest_corner(corner: [Int; 3], place: [F64; 3], radius: Radius) -> Bool {
+  opaque
+
+  is_corner(corner, place, radius) and every other: [Int; 3] {
+    if is_corner(other, place, radius) {
+      squared_distance(place, corner, radius) <= squared_distance(place, other, radius) + 1e-11
+    }
+  }
+}
+
+// In a tie, the smaller corner wins, comparing from the last component back.
+spec fn beats(a: [Int; 3], b: [Int; 3], place: [F64; 3], radius: Radius) -> Bool {
+  (miss_a, miss_b) = (miss(place, a, radius), miss(place, b, radius))
+  miss_a < miss_b or (miss_a == miss_b and (a[2], a[1], a[0]) < (b[2], b[1], b[0]))
+}
+
+spec fn is_unbeaten(corner: [Int; 3], place: [F64; 3], radius: Radius) -> Bool {
+  is_corner(corner, place, radius) and every other: [Int; 3] {
+    if is_corner(other, place, radius) { not beats(other, corner, place, radius) }
+  }
 }
 
 pub proof fn both_forms_share_a_code(codec: RotationCodec, x: F64, y: F64, z: F64, w: F64) {
@@ -177,6 +294,11 @@ fn nearest_point(x: F64, y: F64, z: F64, w: F64, radius: Radius) -> Point {
 fn nearest_in_face(kept: [F64; 3], dropped: F64, radius: Radius) -> [Int; 3] {
   proved require 0.0 < dropped, dropped.is_finite(), every part in kept { 0.0 <= part <= dropped }
   claim 0 <= result[0] <= radius and 0 <= result[1] <= radius and 0 <= result[2] <= radius
+  claim is_unbeaten(result, place_of(kept, dropped, radius), radius)
+  claim is_closest_corner(result, place_of(kept, dropped, radius), radius)
+  claim every at in 0..3 {
+    if kept[at] == 0.0 { result[at] == 0 }
+  }
 
   target = [
     position_of(kept[0], dropped, radius),
@@ -186,13 +308,33 @@ fn nearest_in_face(kept: [F64; 3], dropped: F64, radius: Radius) -> [Int; 3] {
 
   [a, b, c] = [cell_of(target[0], radius), cell_of(target[1], radius), cell_of(target[2], radius)]
 
+  proof miss_is_distance([a, b, c], target, radius)
   var best = 0, best_miss = F64.infinity()
   for corner in 0..8 {
+    invariant 0 <= best < max(corner, 1)
+    invariant identical(
+      best_miss,
+      if corner == 0 {
+        F64.infinity()
+      } else {
+        miss(target, [a + best % 2, b + best / 2 % 2, c + best / 4], radius)
+      },
+    )
+    invariant every other: [Int; 3] {
+      if is_corner(other, target, radius)
+          and (other[0] - a) + 2 * (other[1] - b) + 4 * (other[2] - c) < corner {
+        not beats(other, [a + best % 2, b + best / 2 % 2, c + best / 4], target, radius)
+      }
+    }
+
     corner_miss = miss(target, [a + corner % 2, b + corner / 2 % 2, c + corner / 4], radius)
     if corner_miss < best_miss { (best, best_miss) = (corner, corner_miss) }
   }
 
-  [a + best % 2, b + best / 2 % 2, c + best / 4]
+  nearest = [a + best % 2, b + best / 2 % 2, c + best / 4]
+  proof unbeaten_is_closest(nearest, target, radius)
+  proof zeros_stay_zero(nearest, target, radius)
+  nearest
 }
 
 fn position_of(kept: F64, dropped: F64, radius: Radius) -> F64 {
@@ -226,6 +368,7 @@ fn miss(target: [F64; 3], corner: [Int; 3], radius: Radius) -> F64 {
 fn unit_quaternion(point: Point) -> Quat<F64> {
   proved require any radius in 1..=hypercube.max_radius { hypercube.is_on_surface(point, radius) }
   claim is_unit(result)
+  claim points_at(result, point)
 
   (x, y, z, w) = (F64(point.x), F64(point.y), F64(point.z), F64(point.w))
   length = (x * x + y * y + z * z + w * w).sqrt()

@@ -30,15 +30,6 @@ proof fn unbeaten_is_closest(point: Point, place: Vec3<F64>, radius: Radius) {
   }
 }
 
-spec fn is_about(estimate: F64, value: F64) -> Bool {
-  -1000.0 <= value <= 1000.0 and 0.0 <= estimate <= 1000.0 and (estimate - value).abs() <= 4e-12
-}
-
-proof fn order_is_kept(a: F64, b: F64, near_a: F64, near_b: F64) {
-  require is_about(a, near_a), is_about(b, near_b), not (b < a)
-  claim near_a <= near_b + 1e-11
-}
-
 proof fn miss_is_distance(point: Point, place: Vec3<F64>, radius: Radius) {
   require is_on_face(place, radius), is_corner(point, place, radius)
   claim is_about(miss(place, point), squared_distance(place, point))
