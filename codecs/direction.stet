@@ -10,7 +10,7 @@ import ../grids/octahedron { Point, Radius }
 import ../grids/search { last_fitting }
 import ./budget { Bits, bits_for, check_budget, max_bits }
 import ./problems { BadItem, BadSetup, BadValue, UnusedCode }
-import ./proofs/estimates { is_about, order_is_kept }
+import ./proofs/estimates { normalizes_exactly, is_about, order_is_kept }
 import ./report { Report, measure }
 
 pub type DirectionCodec { radius: Radius }
@@ -63,6 +63,7 @@ pub fn DirectionCodec.encode(self, direction: Vec3<F64>) -> u64 fails BadValue {
   claim if succeeds {
     picked = mirrored(octahedron.point_at(result, @radius), direction)
     is_closest_corner(picked, place_of(direction, @radius), @radius)
+      and if is_on_axis(direction) { picked == vertex_of(direction, @radius) }
   }
 
   Vec3 { x, y, z } = direction
@@ -71,6 +72,7 @@ pub fn DirectionCodec.encode(self, direction: Vec3<F64>) -> u64 fails BadValue {
 
   // The grid is the same in every octant, so the search is made in the positive one.
   nearest = nearest_point(rescaled(direction).map(part => part.abs()), @radius)
+  prove if is_on_axis(direction) { nearest == vertex_of(direction, @radius) }
   point = Point {
     x: if x < 0.0 { -nearest.x } else { nearest.x },
     y: if y < 0.0 { -nearest.y } else { nearest.y },
@@ -117,6 +119,19 @@ pub spec fn is_direction(v: Vec3<F64>) -> Bool {
     and v.y.is_finite()
     and v.z.is_finite()
     and (v.x != 0.0 or v.y != 0.0 or v.z != 0.0)
+}
+
+pub spec fn is_on_axis(v: Vec3<F64>) -> Bool {
+  Int(v.x != 0.0) + Int(v.y != 0.0) + Int(v.z != 0.0) == 1
+}
+
+// The vertex of the octahedron on a vector's axis, once that's mirrored into the positive octant.
+pub spec fn vertex_of(v: Vec3<F64>, radius: Radius) -> Point {
+  Point {
+    x: if v.x == 0.0 { 0 } else { radius },
+    y: if v.y == 0.0 { 0 } else { radius },
+    z: if v.z == 0.0 { 0 } else { radius },
+  }
 }
 
 pub spec fn is_unit(v: Vec3<F64>) -> Bool {
@@ -190,6 +205,16 @@ spec fn is_unbeaten(point: Point, place: Vec3<F64>, radius: Radius) -> Bool {
   }
 }
 
+// A vector of any length along an axis comes back as exactly that axis.
+pub proof fn axes_survive(codec: DirectionCodec, v: Vec3<F64>) {
+  require is_direction(v), is_on_axis(v)
+  claim codec.decode(codec.encode(v)) == vec3(v.x.sign(), v.y.sign(), v.z.sign())
+
+  spec point = octahedron.point_at(codec.encode(v), codec.radius)
+  length_of_axis_is_exact(codec)
+  vertex_is_axis(point, codec.radius)
+}
+
 pub proof fn bits_rebuild_the_codec(codec: DirectionCodec) {
   claim DirectionCodec.with_bits(codec.bits()) == codec
 }
@@ -217,6 +242,12 @@ fn rescaled(v: Vec3<F64>) -> Vec3<F64> {
       and (result.x.abs() == 1.0 or result.y.abs() == 1.0 or result.z.abs() == 1.0)
   }
 
+  claim if is_direction(v) {
+    (v.x != 0.0 or result.x == 0.0)
+      and (v.y != 0.0 or result.y == 0.0)
+      and (v.z != 0.0 or result.z == 0.0)
+  }
+
   largest = max(v.x.abs(), max(v.y.abs(), v.z.abs()))
   v.map(part => part / largest)
 }
@@ -231,6 +262,7 @@ fn nearest_point(direction: Vec3<F64>, radius: Radius) -> Point {
 
   spec place = direction.scale(F64(radius) / (direction.x + direction.y + direction.z))
   claim is_unbeaten(result, place, radius) and is_closest_corner(result, place, radius)
+  claim if is_on_axis(direction) { result == vertex_of(direction, radius) }
 
   target = direction.scale(F64(radius) / (direction.x + direction.y + direction.z))
   prove is_on_face(target, radius)
@@ -255,6 +287,7 @@ fn nearest_point(direction: Vec3<F64>, radius: Radius) -> Point {
   }
 
   proof unbeaten_is_closest(best, target, radius)
+  proof axis_gets_its_vertex(best, direction, radius)
   best
 }
 

@@ -14,7 +14,7 @@ import ../grids/hypercube { Axis, Point, Radius }
 import ../grids/search { last_fitting }
 import ./budget { Bits, bits_for, check_budget, max_bits }
 import ./problems { BadItem, BadSetup, BadValue, UnusedCode }
-import ./proofs/estimates { is_about, order_is_kept }
+import ./proofs/estimates { normalizes_exactly, is_about, order_is_kept }
 import ./report { Report, measure }
 
 pub type RotationCodec { radius: Radius }
@@ -68,6 +68,10 @@ pub fn RotationCodec.encode(self, rotation: Quat<F64>) -> u64 fails BadValue {
     picked = hypercube.point_at(result, @radius)
     is_closest(mirrored(picked, rotation), rotation, @radius)
       or is_closest(mirrored(opposite(picked), rotation), rotation, @radius)
+  }
+
+  claim if succeeds and is_identity(rotation) {
+    hypercube.point_at(result, @radius) == Point { x: 0, y: 0, z: 0, w: @radius }
   }
 
   [x, y, z, w] = rotation.parts
@@ -127,6 +131,10 @@ pub spec fn is_rotation(q: Quat<F64>) -> Bool {
     and z.is_finite()
     and w.is_finite()
     and (x != 0.0 or y != 0.0 or z != 0.0 or w != 0.0)
+}
+
+pub spec fn is_identity(q: Quat<F64>) -> Bool {
+  q.parts[0] == 0.0 and q.parts[1] == 0.0 and q.parts[2] == 0.0
 }
 
 pub spec fn is_unit(q: Quat<F64>) -> Bool {
@@ -240,6 +248,17 @@ spec fn is_unbeaten(corner: [Int; 3], place: [F64; 3], radius: Radius) -> Bool {
 pub proof fn both_forms_share_a_code(codec: RotationCodec, x: F64, y: F64, z: F64, w: F64) {
   require is_rotation(Quat { parts: [x, y, z, w] })
   claim codec.encode(Quat { parts: [x, y, z, w] }) == codec.encode(Quat { parts: [-x, -y, -z, -w] })
+}
+
+// The identity comes back exactly, in either form and at any length.
+pub proof fn identity_survives(codec: RotationCodec, q: Quat<F64>) {
+  require is_rotation(q), is_identity(q)
+  claim codec.decode(codec.encode(q)) == Quat.identity()
+
+  length_of_identity_is_exact(codec)
+  center_is_identity(hypercube.point_at(codec.encode(q), codec.radius), codec.radius)
+  prove hypercube.point_at(codec.encode(q), codec.radius)
+    == Point { x: 0, y: 0, z: 0, w: codec.radius }
 }
 
 pub proof fn bits_rebuild_the_codec(codec: RotationCodec) {

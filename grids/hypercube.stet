@@ -18,6 +18,12 @@ pub spec fn is_on_surface(point: Point, radius: Int) -> Bool {
   max(max(point.x.abs(), point.y.abs()), max(point.z.abs(), point.w.abs())) == radius
 }
 
+pub spec fn first_largest(point: Point, radius: Int) -> Int {
+  if point.x.abs() == radius { return point.x }
+  if point.y.abs() == radius { return point.y }
+  if point.z.abs() == radius { point.z } else { point.w }
+}
+
 pub spec fn are_opposite(a: Point, b: Point) -> Bool {
   a.x == -b.x and a.y == -b.y and a.z == -b.z and a.w == -b.w
 }
@@ -49,6 +55,7 @@ pub fn code_of(point: Point, radius: Radius) -> u64 {
 pub fn point_at(code: u64, radius: Radius) -> Point {
   proved require code < code_count(radius)
   claim is_on_surface(result, radius)
+  claim first_largest(result, radius) == radius
 
   face = Int(code >= face_start(1, radius))
     + Int(code >= face_start(2, radius))

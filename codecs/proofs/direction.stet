@@ -51,3 +51,100 @@ proof fn cross_matches_pythagoras(line: Vec3<F64>, gap: Vec3<F64>) {
     gap.length_squared() - gap.dot(line) * gap.dot(line) / line.length_squared(),
   )
 }
+
+proof fn axis_gets_its_vertex(point: Point, direction: Vec3<F64>, radius: Radius) {
+  require direction.x == 1.0 or direction.y == 1.0 or direction.z == 1.0
+  require is_unbeaten(
+    point,
+    direction.scale(F64(radius) / (direction.x + direction.y + direction.z)),
+    radius,
+  )
+  claim if is_on_axis(direction) { point == vertex_of(direction, radius) }
+
+  spec place = direction.scale(F64(radius) / (direction.x + direction.y + direction.z))
+  spec vertex = vertex_of(direction, radius)
+  if is_on_axis(direction) {
+    prove direction.x + direction.y + direction.z == 1.0
+    prove identical(direction.x + direction.y + direction.z, 1.0)
+    spec scale = F64(radius) / (direction.x + direction.y + direction.z)
+    scales_exactly(direction.x, scale, vertex.x, radius)
+    scales_exactly(direction.y, scale, vertex.y, radius)
+    scales_exactly(direction.z, scale, vertex.z, radius)
+    no_gap_is_no_miss(
+      vec3(F64(vertex.x), F64(vertex.y), F64(vertex.z)),
+      place - vec3(F64(vertex.x), F64(vertex.y), F64(vertex.z)),
+    )
+    prove place.x.to_int() == vertex.x and place.y.to_int() == vertex.y
+    prove is_corner(vertex, place, radius)
+    prove miss(place, vertex) == 0.0
+    miss_is_distance(point, place, radius)
+    prove miss(place, point) >= 0.0
+  }
+}
+
+proof fn scales_exactly(part: F64, scale: F64, whole: Int, radius: Radius) {
+  require scale == F64(radius), (part == 0.0 and whole == 0) or (part == 1.0 and whole == radius)
+  claim part * scale - F64(whole) == 0.0 and (part * scale).to_int() == whole
+
+  if whole == radius {
+    prove identical(part, 1.0) and identical(scale, F64(radius))
+    prove identical(part * scale, 1.0 * F64(whole))
+    prove 1.0 * F64(whole) == F64(whole)
+  }
+
+  prove part * scale == F64(whole)
+}
+
+proof fn no_gap_is_no_miss(line: Vec3<F64>, gap: Vec3<F64>) {
+  require 0.0 <= line.x <= 3e9, 0.0 <= line.y <= 3e9, 0.0 <= line.z <= 3e9
+  require line.x >= 1.0 or line.y >= 1.0 or line.z >= 1.0
+  require gap == vec3(0.0, 0.0, 0.0)
+  claim line.cross(gap).length_squared() / line.length_squared() == 0.0
+
+  prove line.cross(gap) == vec3(0.0, 0.0, 0.0)
+  prove line.cross(gap).length_squared() == 0.0
+  prove line.length_squared() >= 0.5
+}
+
+proof fn vertex_is_axis(point: Point, radius: Radius) {
+  require normalizes_exactly(radius), octahedron.is_on_surface(point, radius)
+  require point.x.abs() == radius or point.y.abs() == radius or point.z.abs() == radius
+  claim unit_vector(point) == vec3(F64(point.x.sign()), F64(point.y.sign()), F64(point.z.sign()))
+
+  spec (x, y, z, r) = (F64(point.x), F64(point.y), F64(point.z), F64(radius))
+  prove identical(F64(-radius), -r)
+  prove identical(-r * -r, r * r)
+  prove identical(x * x, if point.x == 0 { 0.0 } else { r * r })
+  prove identical(y * y, if point.y == 0 { 0.0 } else { r * r })
+  prove identical(z * z, if point.z == 0 { 0.0 } else { r * r })
+  prove identical(x * x + y * y + z * z, r * r)
+  prove identical((x * x + y * y + z * z).sqrt(), r)
+  divides_exactly(point.x, radius)
+  divides_exactly(point.y, radius)
+  divides_exactly(point.z, radius)
+}
+
+proof fn divides_exactly(whole: Int, radius: Radius) {
+  require normalizes_exactly(radius), whole == 0 or whole.abs() == radius
+  claim F64(whole) / F64(radius) == F64(whole.sign())
+
+  spec r = F64(radius)
+  if whole < 0 {
+    prove identical(F64(whole), -r)
+    prove F64(whole) / r == -1.0
+  } else if whole > 0 {
+    prove identical(F64(whole), r)
+    prove F64(whole) / r == 1.0
+  }
+}
+
+const radii: List<Radius> = List.filled_by(62, at => largest_radius(at + 3))
+
+// The prover can't show this for any radius at all, so it works it out for that of each budget.
+proof fn length_of_axis_is_exact(codec: DirectionCodec) {
+  claim normalizes_exactly(codec.radius)
+
+  prove every at in 0..62 { normalizes_exactly(radii[at]) }
+  prove every at in 0..62 { octahedron.is_finest(radii[at], at + 3) }
+  prove codec.radius == radii[codec.bits() - 3]
+}

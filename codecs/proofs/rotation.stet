@@ -129,3 +129,27 @@ proof fn step_aside_is_further(squares: F64, along: F64, length: F64) {
   spec far = squares + 1.0 - (along - 1.0) * (along - 1.0) / (length + 1.0)
   claim -30.0 <= near and near + 0.01 <= far <= 11.0
 }
+
+proof fn center_is_identity(point: Point, radius: Radius) {
+  require normalizes_exactly(radius), point == Point { x: 0, y: 0, z: 0, w: radius }
+  require hypercube.is_on_surface(point, radius)
+  claim unit_quaternion(point) == Quat.identity()
+
+  spec (x, y, z, w, r) = (F64(point.x), F64(point.y), F64(point.z), F64(point.w), F64(radius))
+  prove identical(x * x + y * y + z * z, 0.0)
+  prove identical(x * x + y * y + z * z + w * w, r * r)
+  prove identical((x * x + y * y + z * z + w * w).sqrt(), r)
+  prove identical(w / (x * x + y * y + z * z + w * w).sqrt(), r / r)
+  prove x / r == 0.0 and y / r == 0.0 and z / r == 0.0
+}
+
+const radii: List<Radius> = List.filled_by(59, at => largest_radius(at + 6))
+
+// The prover can't show this for any radius at all, so it works it out for that of each budget.
+proof fn length_of_identity_is_exact(codec: RotationCodec) {
+  claim normalizes_exactly(codec.radius)
+
+  prove every at in 0..59 { normalizes_exactly(radii[at]) }
+  prove every at in 0..59 { hypercube.is_finest(radii[at], at + 6) }
+  prove codec.radius == radii[codec.bits() - 6]
+}
