@@ -3,12 +3,13 @@
 must only panic explicitly
 
 import ../grids/counting { Parts, Total, max_total, ways_below, ways_to_share }
-import ../grids/rounding { Weight, round_to_shares, sum_of, weight_bits }
+import ../grids/rounding { round_to_shares, sum_of }
 import ../grids/search { last_fitting }
 import ../grids/simplex { Simplex, first_code, is_sharing }
 import ./budget { Bits, bits_for, check_budget, max_bits }
 import ./problems { BadItem, BadSetup, BadValue, UnusedCode }
 import ./report { Report, measure }
+import ./scaling { are_weights, whole_weights }
 
 pub type ProportionCodec { simplex: Simplex }
 
@@ -76,6 +77,8 @@ pub fn ProportionCodec.max_error(self) -> F64 { error_bound(@simplex.parts, @sim
 // Returns the code of the closest shares. Each weight counts as its part of the weights' sum, which
 // needn't be one.
 pub fn ProportionCodec.encode(self, weights: [F64]) -> u64 fails BadValue {
+  claim never panics
+  claim succeeds == (weights.size == @parts() and are_weights(weights))
   claim if succeeds { result < @code_count() and result < 1 << @bits() }
 
   if weights.size != @parts() { fail :wrong_length(@parts()) }
@@ -169,27 +172,4 @@ fn largest_total(parts: Parts, bits: Bits) -> Total {
 // rounding.
 fn error_bound(parts: Parts, total: Total) -> F64 {
   (1.0 - 1.0 / F64(parts)) / F64(total) + F64(parts) * 2.0 * F64.epsilon()
-}
-
-// Scales the weights by the power of two that gives the largest one `weight_bits` bits. Unlike a
-// division by their sum, that can't overflow, and it keeps whole numbers such as decoded shares in
-// their exact ratios.
-fn whole_weights(weights: [F64]) -> List<Weight> fails BadValue {
-  claim if succeeds { result.size == weights.size and result.sum() > 0 }
-
-  var largest = 0.0
-  for weight in weights {
-    if not weight.is_finite() { fail :not_finite }
-    if weight < 0.0 { fail :negative }
-    largest = max(largest, weight)
-  }
-
-  (_, exponent) = largest.frexp()
-  scaled: List<Weight> = weights.map(weight => {
-    weight.ldexp(weight_bits - exponent).to_int(0, 1 << weight_bits)
-      else panic("no weight is above the largest")
-  })
-
-  if scaled.all(weight => weight == 0) { fail :all_zero }
-  scaled
 }

@@ -1,0 +1,136 @@
+// Turns a list of floats into whole numbers in the same ratios.
+//
+// This takes each float apart by its bits, since proofs can't follow `frexp` and `ldexp`.
+
+must not panic
+
+import ../grids/rounding { Weight, weight_bits }
+import ./problems { BadValue }
+
+// A float's size, counted in the smallest positive float, is `significand << exponent`.
+data Binary { significand: Int, exponent: Int }
+  where 0 <= significand < 1 << 53
+    and 0 <= exponent <= 2046
+    and (exponent == 0 or significand >= 1 << 52)
+
+// The number of bits in such a count.
+pub type Width = Int where 0 <= it <= 53 + 2046
+
+pub spec fn are_weights(weights: [F64]) -> Bool {
+  weights.all(weight => weight.is_finite() and weight >= 0.0)
+    and weights.any(weight => weight > 0.0)
+}
+
+// A finite float's exact size in units of 2^-1074, as IEEE 754 defines it.
+pub spec fn units_of(x: F64) -> Int {
+  claim result >= 0
+
+  (field, fraction) = (Int(x.bits() / (1 << 52) % 2048), Int(x.bits() % (1 << 52)))
+  if field == 0 { fraction } else { ((1 << 52) + fraction) << (field - 1) }
+}
+
+// Each weight has been scaled by the same power of two, and rounded down.
+pub spec fn is_scaling(scaled: [Weight], weights: [F64], width: Width) -> Bool {
+  scaled.size == weights.size
+    and every at, weight in weights { scaled[at] == (units_of(weight) << 60) / (1 << width) }
+}
+
+// Scales the weights by the power of two that gives the largest one `weight_bits` bits. Unlike a
+// division by their sum, that can't overflow, and it keeps whole numbers such as decoded shares in
+// their exact ratios.
+pub fn whole_weights(weights: [F64]) -> List<Weight> fails BadValue {
+  claim succeeds == are_weights(weights)
+  claim if succeeds { result.size == weights.size and result.sum() > 0 }
+  claim if succeeds {
+    any width: Width { is_scaling(result, weights, width) }
+  }
+
+  claim if succeeds { result.any(weight => weight >= 1 << 59) }
+  claim if succeeds {
+    every at, weight in weights { weight != 0.0 or result[at] == 0 }
+  }
+
+  var largest = 0.0
+  for at, weight in weights {
+    invariant largest.is_finite() and largest >= 0.0
+    invariant every i in 0..at { 0.0 <= weights[i] <= largest }
+    invariant largest == 0.0 or any i in 0..at { identical(weights[i], largest) }
+
+    if not weight.is_finite() { fail :not_finite }
+    if weight < 0.0 { fail :negative }
+    largest = max(largest, weight)
+  }
+
+  if largest == 0.0 { fail :all_zero }
+
+  width = width_of(largest)
+  prove every weight in weights { units_of(weight) < 1 << width } by {
+    units_keep_order(weight, largest)
+  }
+
+  scaled: List<Weight> = weights.map(weight => whole_weight(weight, width))
+  prove is_scaling(scaled, weights, width)
+  prove scaled.any(weight => weight >= 1 << 59)
+  scaled
+}
+
+fn binary_of(x: F64) -> Binary {
+  claim result.significand << result.exponent == units_of(x)
+
+  (field, fraction) = (Int((x.bits() >> 52) & 0x7ff), Int(x.bits() & ((1 << 52) - 1)))
+  if field == 0 { return Binary { significand: fraction, exponent: 0 } }
+  Binary { significand: (1 << 52) + fraction, exponent: field - 1 }
+}
+
+fn width_of(x: F64) -> Width {
+  proved require x > 0.0
+  claim result > 0 and 1 << (result - 1) <= units_of(x) < 1 << result
+
+  Binary { significand, exponent } = binary_of(x)
+  u64(significand).bit_width() + exponent
+}
+
+fn whole_weight(x: F64, width: Width) -> Weight {
+  proved require width > 0, units_of(x) < 1 << width
+  claim result == (units_of(x) << 60) / (1 << width)
+  claim if units_of(x) >= 1 << (width - 1) { result >= 1 << 59 }
+  claim if x == 0.0 { result == 0 }
+
+  Binary { significand, exponent } = binary_of(x)
+  shift = exponent + weight_bits - width
+  proof shifts_combine(significand, exponent, width)
+  if shift >= 0 { significand << shift } else { significand >> min(-shift, 53) }
+}
+
+proof fn units_keep_order(a: F64, b: F64) {
+  require 0.0 <= a <= b, b.is_finite()
+  claim units_of(a) <= units_of(b)
+
+  spec (x, y) = (binary_of(a), binary_of(b))
+  prove x.exponent < y.exponent or (x.exponent == y.exponent and x.significand <= y.significand)
+}
+
+proof fn shifts_combine(n: Int, exponent: Int, width: Int) {
+  require 0 <= n < 1 << 53, exponent >= 0, width > 0, n << exponent < 1 << width
+
+  spec shift = exponent + 60 - width
+  spec scaled = ((n << exponent) << 60) / (1 << width)
+  claim 0 <= scaled < 1 << 60
+  claim n == 0 or shift < 60
+  claim if shift >= 0 { scaled == n << shift } else { scaled == n / (1 << min(-shift, 53)) }
+
+  shift_of_sum(exponent, 60)
+  if shift >= 0 {
+    shift_of_sum(shift, width)
+  } else {
+    shift_of_sum(-shift, exponent + 60)
+    factor_cancels(n, 1 << -shift, 1 << (exponent + 60))
+    prove scaled == n / (1 << -shift)
+    if -shift > 53 { shift_of_sum(53, -shift - 53) }
+  }
+}
+
+proof fn factor_cancels(n: Int, divisor: Int, factor: Int) {
+  require n >= 0, divisor > 0, factor > 0
+  claim n * factor / (divisor * factor) == n / divisor
+}
