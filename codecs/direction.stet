@@ -11,7 +11,7 @@ import ../grids/search { last_fitting }
 import ./budget { Bits, bits_for, check_budget, max_bits }
 import ./problems { BadItem, BadSetup, BadValue, UnusedCode }
 import ./proofs/estimates { normalizes_exactly, is_about, order_is_kept }
-import ./report { Report, measure }
+import ./report { Report, is_report_on, measure }
 
 pub type DirectionCodec { radius: Radius }
   claim octahedron.is_finest(@radius, bits_for(octahedron.point_count(@radius)))
@@ -111,6 +111,15 @@ pub fn DirectionCodec.error(self, direction: Vec3<F64>) -> F64 fails BadValue {
 
 // Finds the direction with the largest `error`.
 pub fn DirectionCodec.report(self, directions: [Vec3<F64>]) -> Report fails BadItem {
+  claim succeeds == every direction in directions { is_direction(direction) }
+  claim if succeeds {
+    is_report_on(result, directions.map(direction => @error(direction)))
+  }
+
+  claim if fails BadItem { index, .. } {
+    index == directions.find_where(direction => not is_direction(direction))
+  }
+
   measure(directions, direction => @error(direction))
 }
 

@@ -3,12 +3,12 @@
 must only panic explicitly
 
 import ../grids/counting { Parts, Total, max_total, ways_below, ways_to_share }
-import ../grids/rounding { round_to_shares, sum_of }
+import ../grids/rounding { favors_earlier, is_closest, round_to_shares, sum_of }
 import ../grids/search { last_fitting }
 import ../grids/simplex { Simplex, first_code, is_sharing }
 import ./budget { Bits, bits_for, check_budget, max_bits }
 import ./problems { BadItem, BadSetup, BadValue, UnusedCode }
-import ./report { Report, measure }
+import ./report { Report, is_report_on, measure }
 import ./scaling { are_weights, whole_weights }
 
 pub type ProportionCodec { simplex: Simplex }
@@ -78,11 +78,19 @@ pub fn ProportionCodec.max_error(self) -> F64 { error_bound(@simplex.parts, @sim
 // needn't be one.
 pub fn ProportionCodec.encode(self, weights: [F64]) -> u64 fails BadValue {
   claim never panics
-  claim succeeds == (weights.size == @parts() and are_weights(weights))
+  claim succeeds == @accepts(weights)
   claim if succeeds { result < @code_count() and result < 1 << @bits() }
+  claim if succeeds {
+    (decoded, scaled) = (@decode(result), whole_weights(weights))
+    is_closest(decoded, scaled, @total())
+      and favors_earlier(decoded, scaled, @total())
+      and every at, weight in weights { weight != 0.0 or decoded[at] == 0 }
+  }
 
   if weights.size != @parts() { fail :wrong_length(@parts()) }
-  @simplex.code_of(round_to_shares(whole_weights(weights), @simplex.total))
+  shares = round_to_shares(whole_weights(weights), @simplex.total)
+  proof shares_survive(self, shares)
+  @simplex.code_of(shares)
 }
 
 // Returns the code of shares that already add up to the total, with no rounding.
@@ -137,7 +145,17 @@ pub fn ProportionCodec.error(self, weights: [F64]) -> F64 fails BadValue {
 
 // Finds the list with the largest `error`.
 pub fn ProportionCodec.report(self, lists: [List<F64>]) -> Report fails BadItem {
+  claim succeeds == every weights in lists { @accepts(weights) }
+  claim if succeeds { is_report_on(result, lists.map(weights => @error(weights))) }
+  claim if fails BadItem { index, .. } {
+    index == lists.find_where(weights => not @accepts(weights))
+  }
+
   measure(lists, weights => @error(weights))
+}
+
+pub spec fn ProportionCodec.accepts(self, weights: [F64]) -> Bool {
+  weights.size == @parts() and are_weights(weights)
 }
 
 // A total that's larger by one isn't allowed, or has too many codes for `bits`.

@@ -15,7 +15,7 @@ import ../grids/search { last_fitting }
 import ./budget { Bits, bits_for, check_budget, max_bits }
 import ./problems { BadItem, BadSetup, BadValue, UnusedCode }
 import ./proofs/estimates { normalizes_exactly, is_about, order_is_kept }
-import ./report { Report, measure }
+import ./report { Report, is_report_on, measure }
 
 pub type RotationCodec { radius: Radius }
   claim hypercube.is_finest(@radius, bits_for(hypercube.code_count(@radius)))
@@ -121,6 +121,15 @@ pub fn RotationCodec.error(self, rotation: Quat<F64>) -> F64 fails BadValue {
 
 // Finds the rotation with the largest `error`.
 pub fn RotationCodec.report(self, rotations: [Quat<F64>]) -> Report fails BadItem {
+  claim succeeds == every rotation in rotations { is_rotation(rotation) }
+  claim if succeeds {
+    is_report_on(result, rotations.map(rotation => @error(rotation)))
+  }
+
+  claim if fails BadItem { index, .. } {
+    index == rotations.find_where(rotation => not is_rotation(rotation))
+  }
+
   measure(rotations, rotation => @error(rotation))
 }
 
