@@ -136,6 +136,24 @@ test "the middle of a face comes close to the error bound, and stays within it" 
   expect codec.max_error() * 0.99 < error <= codec.max_error()
 }
 
+test "the worst cell of every grid stays within the error bound" {
+  codec = DirectionCodec.with_bits(each(3..=64))
+  radius = Int((codec.code_count() - 2) / 4).isqrt()
+
+  // If the middle of a face is a grid point, this is the middle of a triangle beside it.
+  (r, step) = (F64(radius), if radius % 3 == 0 { 1.0 } else { 0.0 })
+  worst = vec3(r + step, r + step, r - 2.0 * step)
+  error = angle_between(worst, codec.decode(codec.encode(worst)))
+  expect codec.max_error() * (0.99 - 1.0 / r) < error <= codec.max_error()
+}
+
+// A NaN would slip past a report's comparisons, and its claims.
+test "any direction's error is a number within the bound" (bits: Budget, x: F64, y: F64, z: F64) {
+  codec = DirectionCodec.with_bits(bits)
+  error = codec.error(vec3(x, y, z)) catch _ { return }
+  expect 0.0 <= error <= codec.max_error()
+}
+
 test "a report finds the worst direction" (bits: Budget, seed: u32) {
   codec = DirectionCodec.with_bits(bits)
   var rng = random.new(seed)

@@ -135,6 +135,24 @@ test "equal weights with one unit to spare come close to the error bound, and st
   expect codec.max_error() * 0.999 < error <= codec.max_error()
 }
 
+test "the worst list at every budget stays within the error bound" {
+  codec = ProportionCodec.with_bits(each(2, 3, 8, 40), each(6..=64))
+
+  // The last part has all but one unit, and every part has an equal right to that one.
+  var weights = List.filled(codec.parts(), 1.0)
+  weights[codec.parts() - 1] += F64(codec.parts() * (codec.total() - 1))
+  error = gaps(codec.decode(codec.encode(weights)), weights)[0]
+  expect codec.max_error() - 1e-13 < error <= codec.max_error()
+}
+
+// A NaN would slip past a report's comparisons, and its claims.
+test "any list's error is a number within the bound" (bits: Budget, weights: [F64; 3]) {
+  parts = each(1..=3)
+  codec = ProportionCodec.with_bits(parts, bits)
+  error = codec.error(weights[..parts].map(weight => weight.abs())) catch _ { return }
+  expect 0.0 <= error <= codec.max_error()
+}
+
 test "a report finds the worst list" (parts: PartCount, bits: Budget, seed: u32) {
   codec = ProportionCodec.with_bits(parts, bits)
   var rng = random.new(seed)

@@ -155,6 +155,21 @@ test "the middle of a cell by the identity comes close to the error bound, and s
   expect codec.max_error() * 0.99 < error <= codec.max_error()
 }
 
+test "the worst cell of every grid stays within the error bound" {
+  codec = RotationCodec.with_bits(each(6..=64))
+  radius = (F64(codec.code_count()) / 32.0).cbrt().round()
+  worst = quat(0.5, -0.5, 0.5, radius).normalize() else panic("it isn't zero")
+  error = angle_between(worst, codec.decode(codec.encode(worst)))
+  expect codec.max_error() * (0.99 - 1.0 / radius) < error <= codec.max_error()
+}
+
+// A NaN would slip past a report's comparisons, and its claims.
+test "any rotation's error is a number within the bound" (bits: Budget, parts: [F64; 4]) {
+  codec = RotationCodec.with_bits(bits)
+  error = codec.error(Quat { parts }) catch _ { return }
+  expect 0.0 <= error <= codec.max_error()
+}
+
 test "a report finds the worst rotation" (bits: Budget, seed: u32) {
   codec = RotationCodec.with_bits(bits)
   var rng = random.new(seed)
