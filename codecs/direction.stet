@@ -14,6 +14,7 @@ import ./proofs/estimates { normalizes_exactly, is_about, order_is_kept }
 import ./report { Report, is_report_on, measure }
 
 pub type DirectionCodec { radius: Radius }
+  // No finer grid has codes of the same width, so the width says which codec this is.
   claim octahedron.is_finest(@radius, bits_for(octahedron.point_count(@radius)))
 
 // Returns the finest codec whose codes fit in `bits`, which can be from 3 to 64.
@@ -235,11 +236,7 @@ fn largest_radius(bits: Bits) -> Radius {
   claim octahedron.is_finest(result, bits)
   claim width <= bits and octahedron.is_finest(result, width)
 
-  radius = last_fitting(1, octahedron.max_radius, r => bits_for(octahedron.point_count(r)) <= bits)
-  prove bits_for(octahedron.point_count(radius)) <= bits
-  prove radius == octahedron.max_radius or bits_for(octahedron.point_count(radius + 1)) > bits
-  prove 1 << bits_for(octahedron.point_count(radius)) <= 1 << bits <= 1 << 64
-  radius
+  last_fitting(1, octahedron.max_radius, r => bits_for(octahedron.point_count(r)) <= bits)
 }
 
 // Divides by the largest component, so that later sums and squares neither overflow nor vanish.

@@ -18,6 +18,7 @@ import ./proofs/estimates { normalizes_exactly, is_about, order_is_kept }
 import ./report { Report, is_report_on, measure }
 
 pub type RotationCodec { radius: Radius }
+  // No finer grid has codes of the same width, so the width says which codec this is.
   claim hypercube.is_finest(@radius, bits_for(hypercube.code_count(@radius)))
 
 // Returns the finest codec whose codes fit in `bits`, which can be from 6 to 64.
@@ -89,7 +90,6 @@ pub fn RotationCodec.encode(self, rotation: Quat<F64>) -> u64 fails BadValue {
 
   proof hypercube.point_survives(point, @radius)
   prove mirrored(point, rotation) == nearest
-  prove is_closest(nearest, rotation, @radius)
   hypercube.code_of(point, @radius)
 }
 
@@ -266,8 +266,6 @@ pub proof fn identity_survives(codec: RotationCodec, q: Quat<F64>) {
 
   length_of_identity_is_exact(codec)
   center_is_identity(hypercube.point_at(codec.encode(q), codec.radius), codec.radius)
-  prove hypercube.point_at(codec.encode(q), codec.radius)
-    == Point { x: 0, y: 0, z: 0, w: codec.radius }
 }
 
 pub proof fn bits_rebuild_the_codec(codec: RotationCodec) {
@@ -284,7 +282,6 @@ fn largest_radius(bits: Bits) -> Radius {
   radius = last_fitting(1, hypercube.max_radius, r => bits_for(hypercube.code_count(r)) <= bits)
   prove bits_for(hypercube.code_count(radius)) <= bits
   prove radius == hypercube.max_radius or bits_for(hypercube.code_count(radius + 1)) > bits
-  prove 1 << bits_for(hypercube.code_count(radius)) <= 1 << bits <= 1 << 64
   radius
 }
 

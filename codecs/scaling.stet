@@ -52,8 +52,6 @@ pub fn whole_weights(weights: [F64]) -> List<Weight> fails BadValue {
 
   var largest = 0.0
   for at, weight in weights {
-    invariant largest.is_finite() and largest >= 0.0
-    invariant every i in 0..at { 0.0 <= weights[i] <= largest }
     invariant largest == 0.0 or any i in 0..at { identical(weights[i], largest) }
 
     if not weight.is_finite() { fail :not_finite }
@@ -70,7 +68,6 @@ pub fn whole_weights(weights: [F64]) -> List<Weight> fails BadValue {
 
   scaled: List<Weight> = weights.map(weight => whole_weight(weight, width))
   prove is_scaling(scaled, weights, width)
-  prove scaled.any(weight => weight >= 1 << 59)
   scaled
 }
 
@@ -120,14 +117,7 @@ proof fn shifts_combine(n: Int, exponent: Int, width: Int) {
   claim if shift >= 0 { scaled == n << shift } else { scaled == n / (1 << min(-shift, 53)) }
 
   shift_of_sum(exponent, 60)
-  if shift >= 0 {
-    shift_of_sum(shift, width)
-  } else {
-    shift_of_sum(-shift, exponent + 60)
-    factor_cancels(n, 1 << -shift, 1 << (exponent + 60))
-    prove scaled == n / (1 << -shift)
-    if -shift > 53 { shift_of_sum(53, -shift - 53) }
-  }
+  if shift < 0 { factor_cancels(n, 1 << -shift, 1 << (exponent + 60)) }
 }
 
 proof fn factor_cancels(n: Int, divisor: Int, factor: Int) {

@@ -20,6 +20,7 @@ proof fn unbeaten_is_closest(point: Point, place: Vec3<F64>, radius: Radius) {
       squared_distance(place, point) <= squared_distance(place, other) + 1e-11
     }
   } by {
+    // Each corner's miss is about its distance, so the two put corners in nearly the same order.
     miss_is_distance(other, place, radius)
     order_is_kept(
       miss(place, point),
@@ -35,10 +36,6 @@ proof fn miss_is_distance(point: Point, place: Vec3<F64>, radius: Radius) {
   claim is_about(miss(place, point), squared_distance(place, point))
 
   spec line = vec3(F64(point.x), F64(point.y), F64(point.z))
-  prove 0 <= point.x <= radius and 0 <= point.y <= radius and 0 <= point.z <= radius
-  prove (place.x - line.x).abs() <= 1.01
-  prove (place.y - line.y).abs() <= 1.01
-  prove (place.z - line.z).abs() <= 2.5
   cross_matches_pythagoras(line, place - line)
 }
 
@@ -86,13 +83,7 @@ proof fn scales_exactly(part: F64, scale: F64, whole: Int, radius: Radius) {
   require scale == F64(radius), (part == 0.0 and whole == 0) or (part == 1.0 and whole == radius)
   claim part * scale - F64(whole) == 0.0 and (part * scale).to_int() == whole
 
-  if whole == radius {
-    prove identical(part, 1.0) and identical(scale, F64(radius))
-    prove identical(part * scale, 1.0 * F64(whole))
-    prove 1.0 * F64(whole) == F64(whole)
-  }
-
-  prove part * scale == F64(whole)
+  if whole == radius { prove 1.0 * F64(whole) == F64(whole) }
 }
 
 proof fn no_gap_is_no_miss(line: Vec3<F64>, gap: Vec3<F64>) {
@@ -102,7 +93,6 @@ proof fn no_gap_is_no_miss(line: Vec3<F64>, gap: Vec3<F64>) {
   claim line.cross(gap).length_squared() / line.length_squared() == 0.0
 
   prove line.cross(gap) == vec3(0.0, 0.0, 0.0)
-  prove line.cross(gap).length_squared() == 0.0
   prove line.length_squared() >= 0.5
 }
 
@@ -112,13 +102,8 @@ proof fn vertex_is_axis(point: Point, radius: Radius) {
   claim unit_vector(point) == vec3(F64(point.x.sign()), F64(point.y.sign()), F64(point.z.sign()))
 
   spec (x, y, z, r) = (F64(point.x), F64(point.y), F64(point.z), F64(radius))
-  prove identical(F64(-radius), -r)
   prove identical(-r * -r, r * r)
-  prove identical(x * x, if point.x == 0 { 0.0 } else { r * r })
-  prove identical(y * y, if point.y == 0 { 0.0 } else { r * r })
-  prove identical(z * z, if point.z == 0 { 0.0 } else { r * r })
   prove identical(x * x + y * y + z * z, r * r)
-  prove identical((x * x + y * y + z * z).sqrt(), r)
   divides_exactly(point.x, radius)
   divides_exactly(point.y, radius)
   divides_exactly(point.z, radius)
@@ -129,18 +114,12 @@ proof fn divides_exactly(whole: Int, radius: Radius) {
   claim F64(whole) / F64(radius) == F64(whole.sign())
 
   spec r = F64(radius)
-  if whole < 0 {
-    prove identical(F64(whole), -r)
-    prove F64(whole) / r == -1.0
-  } else if whole > 0 {
-    prove identical(F64(whole), r)
-    prove F64(whole) / r == 1.0
-  }
+  if whole < 0 { prove F64(whole) / r == -1.0 }
 }
 
 const radii: List<Radius> = List.filled_by(62, at => largest_radius(at + 3))
 
-// The prover can't show this for any radius at all, so it works it out for that of each budget.
+// The prover can't show this of radii in general, so it works it out for each budget's.
 proof fn length_of_axis_is_exact(codec: DirectionCodec) {
   claim normalizes_exactly(codec.radius)
 

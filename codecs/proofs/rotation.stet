@@ -18,6 +18,7 @@ proof fn unbeaten_is_closest(corner: [Int; 3], place: [F64; 3], radius: Radius) 
       squared_distance(place, corner, radius) <= squared_distance(place, other, radius) + 1e-11
     }
   } by {
+    // Each corner's miss is about its distance, so the two put corners in nearly the same order.
     miss_is_distance(other, place, radius)
     order_is_kept(
       miss(place, corner, radius),
@@ -33,6 +34,8 @@ proof fn miss_is_distance(corner: [Int; 3], place: [F64; 3], radius: Radius) {
   claim is_about(miss(place, corner, radius), squared_distance(place, corner, radius))
 
   spec line = vec3(F64(corner[0]), F64(corner[1]), F64(corner[2]))
+
+  // A corner is near the place in all three components.
   gap_is_small(corner[0], place[0], radius)
   gap_is_small(corner[1], place[1], radius)
   gap_is_small(corner[2], place[2], radius)
@@ -136,16 +139,12 @@ proof fn center_is_identity(point: Point, radius: Radius) {
   claim unit_quaternion(point) == Quat.identity()
 
   spec (x, y, z, w, r) = (F64(point.x), F64(point.y), F64(point.z), F64(point.w), F64(radius))
-  prove identical(x * x + y * y + z * z, 0.0)
   prove identical(x * x + y * y + z * z + w * w, r * r)
-  prove identical((x * x + y * y + z * z + w * w).sqrt(), r)
-  prove identical(w / (x * x + y * y + z * z + w * w).sqrt(), r / r)
-  prove x / r == 0.0 and y / r == 0.0 and z / r == 0.0
 }
 
 const radii: List<Radius> = List.filled_by(59, at => largest_radius(at + 6))
 
-// The prover can't show this for any radius at all, so it works it out for that of each budget.
+// The prover can't show this of radii in general, so it works it out for each budget's.
 proof fn length_of_identity_is_exact(codec: RotationCodec) {
   claim normalizes_exactly(codec.radius)
 
