@@ -95,6 +95,18 @@ test "a tie goes to the smaller kept components, on every face" {
   expect codec.encode(rotation) != codec.encode(other)
 }
 
+// Rounding happens to settle the ties above. In these, the two distances are the same float.
+test "a turn halfway between two codes gets the smaller one" {
+  (bits, radius, halfway, low) =
+    each((6, 1.0, 0.41421356237309503, 0.0), (16, 12.0, 0.2079872407968905, 2.0))
+
+  (codec, shift, at) = (RotationCodec.with_bits(bits), each(0..4), each(0..3))
+  var tied = [0.0, 0.0, 0.0, 1.0], winner = [0.0, 0.0, 0.0, radius]
+  tied[at] = halfway
+  winner[at] = low
+  expect codec.encode(shifted(tied, shift)) == codec.encode(shifted(winner, shift))
+}
+
 test "a decoded rotation has unit length, and gets its code again" (bits: Budget, number: u64) {
   codec = RotationCodec.with_bits(bits)
   code = number % codec.code_count()
