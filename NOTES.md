@@ -7,6 +7,9 @@
   into a valid value, for callers who would rather carry on.
 - **Can a code be wider than 64 bits?** The spec says "integer codes". They are u64s, so a larger
   budget is refused. That is only felt with long lists of proportions.
+- **Should an exact tie always go the same way?** The spec doesn't say. Float rounding settles some
+  ties before the order below does. Exact arithmetic would end that, but it would be slower and would
+  change the codes that those values get, so they are left as they are.
 
 ## Rules that must always hold
 1. What I decode is valid: a direction or a rotation has unit length, and proportions are whole

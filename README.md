@@ -82,23 +82,37 @@ finds the nearest point, and scales it back (codecs/).
 - A decoded direction or rotation has a squared length within 1e-14 of one. Decoded shares are never
   negative, and add up exactly to the total. `decode` takes every code below `code_count()`, and
   `decode_lossy` takes any number.
-- A code fits in the budget that was given to `with_bits`.
+- `encode` never panics, and refuses only the values that are listed above.
+- A code fits in the budget that was given to `with_bits`, and the next finer grid wouldn't, unless
+  the total is already 2^53. For directions and rotations, `bits()` is enough to rebuild the codec.
+- `with_tolerance` gives a codec whose `max_error()` is within the tolerance whenever some budget has
+  one, and uses no more bits than that budget.
+- A vector of any length along an axis comes back as exactly that axis, and the identity comes back
+  exactly from either form.
 - q and -q get the same code.
-- Every finite vector or quaternion that isn't zero gets a code, with no panic.
+- A direction or a rotation gets the closest corner of the grid cell that it lands in, and `decode`
+  points at that corner. Distances are floats, so another corner's squared distance may be less by
+  up to 1e-11 of a squared grid step. If the encoder's own distances are equal, the tie goes as
+  NOTES.md says.
+- Weights are scaled by one power of two, which gives the largest at least 60 bits, and rounded down
+  to integers. Against those, each share that comes back is less than one unit off, moving a unit
+  between shares brings them no closer, a tie goes to the earlier part, and a zero stays zero.
 - Whole shares come back unchanged from `encode_shares` and `decode`, and no two codes decode to the
   same shares.
-- Weights are rounded so that each share is less than one unit off, moving a unit between shares
-  brings them no closer, and a zero stays zero. That holds once the weights are 60-bit integers.
-  Turning floats into those is only tested.
-- No item has a larger `error` than a report's worst, which is the `error` of the item that it names.
-  That `error` measures the right thing is only tested.
+- No item has a larger `error` than a `report`'s worst, and it names the first item with that error.
+  It fails only if an item can't be packed, and then names the first of those.
 
 ## What's only tested
 
-- The axes and the identity come back exactly. This is tried at every budget.
-- A direction or a rotation gets the closest code. This is compared with every code at some budgets
-  up to 16 bits, and with nearby codes up to 64.
+- Codes keep their meaning from one version to the next. tests/format.tests pins each budget's grid,
+  about a hundred codes of each, and the codes that some fixed values get. For proportions, it tries
+  six lengths of list.
+- No code outside the cell is closer to a direction or a rotation. This is compared with every code
+  at some budgets up to 16 bits, and with nearby codes up to 64.
 - Passing a decoded value to `encode` gives its code again.
-- No error is above `max_error()`, so a tolerance is kept. Only the last step is proved, that
-  `with_tolerance` never returns a codec whose `max_error()` is too large.
-- `with_tolerance` uses no spare bit, and `with_bits` picks the finest grid that fits.
+- No error is above `max_error()`, which is what keeps a tolerance. This is tried at every budget
+  from 6 bits up, on random values and where the grid is coarsest.
+- `error` is the angle or the fraction that's described above, and is never a NaN, which a report
+  couldn't rank.
+- `decode_lossy` agrees with `decode` on the codes that are in use.
+- A refusal gives the right reason.
