@@ -32,6 +32,12 @@ test "a codec that can't exist is refused" {
   expect ProportionCodec.with_total(100, 100) fails :too_many_bits
 }
 
+test "a huge number of parts is answered at once" {
+  expect ProportionCodec.with_total(1 << 40, 2) fails :too_many_bits
+  expect ProportionCodec.with_tolerance(1 << 40, 0.01) fails :tolerance_too_fine(_)
+  expect ProportionCodec.with_bits(30_000_000, 64).total() == 2
+}
+
 test "thirds become percentages that add up to 100" {
   codec = ProportionCodec.with_total(3, 100)
   third = each(1.0 / 3.0, 7.0, F64.from_bits(1), F64.max_value())
