@@ -1,3 +1,4 @@
+import big { Integer }
 import math
 import packed_units { BadItem, ProportionCodec, UnusedCode }
 import random
@@ -36,6 +37,32 @@ test "a huge number of parts is answered at once" {
   expect ProportionCodec.with_total(1 << 40, 2) fails :too_many_bits
   expect ProportionCodec.with_tolerance(1 << 40, 0.01) fails :tolerance_too_fine(_)
   expect ProportionCodec.with_bits(30_000_000, 64).total() == 2
+}
+
+// The binomial coefficient, or none if it needs more than 64 bits.
+fn count_sharings(parts: Int, total: Int) -> u64? {
+  (fewer, more) = (min(parts - 1, total), max(parts - 1, total))
+  if fewer >= 64 { return none }  // Each one at least doubles the count.
+
+  var above = Integer.from_int(1), below = Integer.from_int(1)
+  for n in 1..=fewer { (above, below) = (above.mul_int(more + n), below.mul_int(n)) }
+  (above.div_rem_floor(below) else panic("a factorial isn't zero")).quotient.magnitude.to_u64()
+}
+
+// If a constructor's work grows with its arguments, this runs out of time.
+test "a codec of any size is made or refused at once" (seed: u32) {
+  var rng = random.new(seed)
+  (few, many) = (1 + rng.below(4), 1 + rng.below(1 << (20 + rng.below(34))))
+  (parts, total) = each((few, many), (many, few), (many, many), (1 << 56, few))
+  if count_sharings(parts, total) is some(count) {
+    expect ProportionCodec.with_total(parts, total).code_count() == count
+  } else {
+    expect ProportionCodec.with_total(parts, total) fails :too_many_bits
+  }
+
+  finest = ProportionCodec.with_bits(parts, 64)
+  expect finest.code_count() == count_sharings(parts, finest.total())
+  expect ProportionCodec.with_tolerance(parts, finest.max_error()).bits() <= finest.bits()
 }
 
 test "thirds become percentages that add up to 100" {
