@@ -35,5 +35,6 @@
 - A tolerance that 64 bits can't keep is refused, and the failure gives the finest that they can.
 - A report names the first of the items that tie for the worst error. With no items, its error is 0
   and it names none. It fails at the first item that can't be packed, and gives its index.
-- The number of parts has no limit but memory. A codec's table grows with it, so check a number that
-  comes from outside before making a codec for it.
+- A list can have up to 2^56 parts. Making or refusing a codec takes at most a few megabytes and
+  milliseconds, whatever its size. `decode` returns a number for each part, so if the number of parts
+  comes from outside, check it before decoding.

@@ -24,13 +24,16 @@ pub fn ways_to_share(parts: Parts, total: Total) -> u64? {
   claim (result is none) == (ways_below(parts - 1, total + 1) > u64.max_value())
   claim if result is some(ways) { ways == ways_below(parts - 1, total + 1) }
 
+  // Counting along the smaller number at least doubles the ways, so there are at most 64 steps.
+  (fewer, more) = (min(parts - 1, total), max(parts - 1, total))
+  proof parts_and_units_swap(parts - 1, total)
   var ways: u64 = 1
-  for part in 1..parts {
-    invariant ways == ways_below(part - 1, total + 1)
+  for step in 1..fewer + 1 {
+    invariant ways == ways_below(step - 1, more + 1)
 
-    proof one_more_part(part, total + 1)
-    proof ways_only_grow(part, total + 1, parts - 1, total + 1)
-    ways = try u64.of(i128(ways) * (total + part) / part)
+    proof one_more_part(step, more + 1)
+    proof ways_only_grow(step, more + 1, fewer, more + 1)
+    ways = try u64.of(i128(ways) * (more + step) / step)
   }
 
   ways
@@ -38,27 +41,31 @@ pub fn ways_to_share(parts: Parts, total: Total) -> u64? {
 
 // Gives `ways_below` in constant time, up to a number of parts and a limit.
 //
-// Up to three parts have a formula, and each further one has a row. No row is over about 145,000
-// long, since the count for four parts has to fit in a u64.
+// There's a formula for up to three parts, or up to three units. Otherwise each further part has a
+// row. The rows hold at most about 145,000 counts in all, since the largest has to fit in a u64.
 pub type WaysTable {
   pub readonly max_parts: Size,
   pub readonly max_limit: Total,
   rows: List<List<u64>>,
 }
   claim ways_below(@max_parts, @max_limit) <= u64.max_value()
-  claim @rows.size == max(@max_parts - 3, 0)
+  claim @max_parts < 1 << 56 and @rows.size == row_count(@max_parts, @max_limit)
   claim every at, row in @rows { is_row(row, at + 4, @max_limit) }
 
 spec fn is_row(row: [u64], parts: Int, max_limit: Int) -> Bool {
   row.size == max_limit + 1 and every limit, ways in row { ways == ways_below(parts, limit) }
 }
 
+fn row_count(max_parts: Size, max_limit: Total) -> Size {
+  if max_limit <= 4 { 0 } else { max(max_parts - 3, 0) }
+}
+
 pub fn WaysTable.new(max_parts: Size, max_limit: Total) -> WaysTable {
-  proved require ways_below(max_parts, max_limit) <= u64.max_value()
+  proved require max_parts < 1 << 56, ways_below(max_parts, max_limit) <= u64.max_value()
   claim result.max_parts == max_parts and result.max_limit == max_limit
 
   var rows = List<List<u64>>()
-  for at in 0..max(max_parts - 3, 0) {
+  for at in 0..row_count(max_parts, max_limit) {
     invariant rows.size == at and every done, row in rows { is_row(row, done + 4, max_limit) }
 
     var row: List<u64> = [0]
@@ -80,7 +87,11 @@ pub inline fn WaysTable.get(self, parts: Size, limit: Size) -> u64 {
   claim result == ways_below(parts, limit)
 
   proof ways_only_grow(parts, limit, @max_parts, @max_limit)
-  if parts <= 3 { by_formula(parts, limit) } else { @rows[parts - 4][limit] }
+  if parts <= 3 { return by_formula(parts, limit) }
+  if not @rows.is_empty() { return @rows[parts - 4][limit] }
+  if limit == 0 { return 0 }
+  proof parts_and_units_swap(parts, limit - 1)
+  by_formula(limit - 1, parts + 1)
 }
 
 inline fn by_formula(parts: Size, limit: Size) -> u64 {
@@ -115,6 +126,16 @@ pub proof fn one_unit_has_a_way_for_each_part(parts: Int) {
   claim ways_below(parts - 1, 2) == parts and ways_below(parts - 1, 1) == 1
 
   if parts > 1 { one_unit_has_a_way_for_each_part(parts - 1) }
+}
+
+// A sharing is a row of units and of dividers between parts, and the two can trade places.
+proof fn parts_and_units_swap(parts: Int, units: Int) {
+  require parts >= 0, units >= 0
+  decreases parts + units
+  claim ways_below(parts, units + 1) == ways_below(units, parts + 1)
+
+  if parts > 0 { parts_and_units_swap(parts - 1, units) }
+  if units > 0 { parts_and_units_swap(parts, units - 1) }
 }
 
 proof fn one_more_part(parts: Int, limit: Int) {
