@@ -103,6 +103,21 @@ test "no code at all is closer than the one that's picked" (seed: u32) {
   for i, weight in weights { expect weight > 0.0 or picked[i] == 0 }
 }
 
+test "every bit of a small weight counts" {
+  // The second part is 0.515 of a unit.
+  finest = ProportionCodec.with_bits(2, 64)
+  expect finest.decode(finest.encode([1.0, 5.72e-17])) == [(1 << 53) - 1, 1]
+
+  // The third part takes more from the first than from the second, so those two don't tie.
+  halves = ProportionCodec.with_total(3, 2)
+  expect halves.decode(halves.encode([3.0, 1.0, 1e-30])) == [1, 1, 0]
+
+  // The last three add up to 4, so here they do tie, and the earlier one gets the unit.
+  (quarters, small, tiny) = (ProportionCodec.with_total(5, 4), F64(1).ldexp(-50), F64(1).ldexp(-70))
+  weights = [1.0, 3.0, 4.0 - small, small - tiny, tiny]
+  expect quarters.decode(quarters.encode(weights)) == [1, 1, 2, 0, 0]
+}
+
 // How far each share is from its weight, as a fraction of the whole.
 fn gaps(shares: [Int], weights: [F64]) -> List<F64> {
   (total, whole) = (F64(shares.sum()), math.exact_sum(weights))
