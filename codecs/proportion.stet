@@ -9,7 +9,7 @@ import ../grids/simplex { Simplex, first_code, is_sharing }
 import ./budget { Bits, bits_for, check_budget, max_bits }
 import ./problems { BadItem, BadSetup, BadValue, UnusedCode }
 import ./report { Report, is_report_on, measure }
-import ./scaling { are_weights, whole_weights }
+import ./scaling { are_weights, exact_sizes, whole_weights }
 
 pub type ProportionCodec { simplex: Simplex }
 
@@ -81,9 +81,9 @@ pub fn ProportionCodec.encode(self, weights: [F64]) -> u64 fails BadValue {
   claim succeeds == @accepts(weights)
   claim if succeeds { result < @code_count() and result < 1 << @bits() }
   claim if succeeds {
-    (decoded, scaled) = (@decode(result), whole_weights(weights))
-    is_closest(decoded, scaled, @total())
-      and favors_earlier(decoded, scaled, @total())
+    (decoded, exact) = (@decode(result), exact_sizes(weights))
+    is_closest(decoded, exact, @total())
+      and favors_earlier(decoded, exact, @total())
       and every at, weight in weights { weight != 0.0 or decoded[at] == 0 }
   }
 

@@ -29,6 +29,8 @@ pub spec fn units_of(x: F64) -> Int {
   if field == 0 { fraction } else { ((1 << 52) + fraction) << (field - 1) }
 }
 
+pub spec fn exact_sizes(weights: [F64]) -> [Int] { weights.map(weight => units_of(weight)) }
+
 // Each weight has been scaled by the same power of two, and rounded down.
 pub spec fn is_scaling(scaled: [Weight], weights: [F64], width: Width) -> Bool {
   scaled.size == weights.size

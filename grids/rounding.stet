@@ -16,7 +16,7 @@ pub spec fn shortfall(share: Int, weight: Int, whole: Int, total: Int) -> Int {
 
 // Every share is its exact part rounded up or down, and moving one unit from any share to any other
 // would bring them no closer.
-pub spec fn is_closest(shares: [Int], weights: [Weight], total: Int) -> Bool {
+pub spec fn is_closest(shares: [Int], weights: [Int], total: Int) -> Bool {
   whole = weights.sum()
   shares.size == weights.size and every i, weight in weights {
     short = shortfall(shares[i], weight, whole, total)
@@ -27,7 +27,7 @@ pub spec fn is_closest(shares: [Int], weights: [Weight], total: Int) -> Bool {
 
 // If two parts have an equal right to a unit, the earlier one gets it. So moving a unit to an
 // earlier share would always take them further off.
-pub spec fn favors_earlier(shares: [Int], weights: [Weight], total: Int) -> Bool {
+pub spec fn favors_earlier(shares: [Int], weights: [Int], total: Int) -> Bool {
   whole = weights.sum()
   shares.size == weights.size and every i, weight in weights {
     short = shortfall(shares[i], weight, whole, total)

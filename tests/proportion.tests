@@ -118,6 +118,43 @@ test "every bit of a small weight counts" {
   expect quarters.decode(quarters.encode(weights)) == [1, 1, 2, 0, 0]
 }
 
+test "near a tie, exact arithmetic finds no closer shares" (bits: Budget, seed: u32) {
+  codec = ProportionCodec.with_bits(each(2, 3, 6), bits)
+  var rng = random.new(seed)
+  weights = weights_near_a_tie(codec, edit rng)
+  (shortfalls, unit) = exact_shortfalls(codec.decode(codec.encode(weights)), weights)
+  for i, short in shortfalls {
+    for j, other in shortfalls {
+      // This is 1 if moving a unit from j to i would be closer, and 0 if it would be as close.
+      gain = short.sub(other).compare(unit)
+      expect gain < 0 or (gain == 0 and j < i)
+    }
+  }
+}
+
+// Each weight is a number of half units, which may be nudged by far less. The scale is arbitrary.
+fn weights_near_a_tie(codec: ProportionCodec, edit rng: random.Rng) -> List<F64> {
+  most = min(2 * codec.total() / codec.parts(), 1 << rng.below(54))
+  var halves = List.filled_by(codec.parts() - 1, _ => rng.below(most + 1) * rng.below(2))
+  halves.push(2 * codec.total() - halves.sum())
+  rng.shuffle(edit halves)
+  scale = rng.below(2000) - 1050
+  halves.map(half => (F64(half) + F64(rng.below(2)).ldexp(-rng.below(90))).ldexp(scale))
+}
+
+// How far each share falls short of its weight's part, and the size of one unit on the same scale.
+fn exact_shortfalls(shares: [Int], weights: [F64]) -> (List<Integer>, Integer) {
+  sizes = weights.map(weight => {
+    (fraction, exponent) = weight.frexp()
+    Integer.from_int(Int(fraction.ldexp(53))).shl(exponent + 1074)
+  })
+
+  var unit = Integer.from_int(0)
+  for size in sizes { unit = unit.add(size) }
+  total = shares.sum()
+  (List.filled_by(sizes.size, i => sizes[i].mul_int(total).sub(unit.mul_int(shares[i]))), unit)
+}
+
 // How far each share is from its weight, as a fraction of the whole.
 fn gaps(shares: [Int], weights: [F64]) -> List<F64> {
   (total, whole) = (F64(shares.sum()), math.exact_sum(weights))
