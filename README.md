@@ -75,7 +75,8 @@ finds the nearest point, and scales it back (codecs/).
 - A **rotation** drops its largest component, and keeps the other three as fractions of it. The
   encoder tests the eight corners of their cell.
 - **Proportions** are rounded by largest remainders, and numbered among all the ways of sharing out
-  the total.
+  the total. The top 60 bits of the weights nearly always settle that, and big integers take over
+  where the rest could matter.
 
 ## What's proved
 
@@ -94,9 +95,9 @@ finds the nearest point, and scales it back (codecs/).
   points at that corner. Distances are floats, so another corner's squared distance may be less by
   up to 1e-11 of a squared grid step. If the encoder's own distances are equal, the tie goes as
   NOTES.md says.
-- Weights are scaled by one power of two, which gives the largest at least 60 bits, and rounded down
-  to integers. Against those, each share that comes back is less than one unit off, moving a unit
-  between shares brings them no closer, a tie goes to the earlier part, and a zero stays zero.
+- Against the exact values of your weights, each share that comes back is less than one unit off,
+  moving a unit between shares brings them no closer, a tie goes to the earlier part, and a zero
+  stays zero.
 - Whole shares come back unchanged from `encode_shares` and `decode`, and no two codes decode to the
   same shares.
 - No item has a larger `error` than a `report`'s worst, and it names the first item with that error.

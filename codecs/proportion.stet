@@ -3,13 +3,14 @@
 must only panic explicitly
 
 import ../grids/counting { Parts, Total, max_total, ways_below, ways_to_share }
-import ../grids/rounding { favors_earlier, is_closest, round_to_shares, sum_of }
+import ../grids/rounding { favors_earlier, is_closest, sum_of }
 import ../grids/search { last_fitting }
 import ../grids/simplex { Simplex, first_code, is_sharing }
 import ./budget { Bits, bits_for, check_budget, max_bits }
 import ./problems { BadItem, BadSetup, BadValue, UnusedCode }
 import ./report { Report, is_report_on, measure }
 import ./scaling { are_weights, exact_sizes, whole_weights }
+import ./shares { closest_shares }
 
 pub type ProportionCodec { simplex: Simplex }
 
@@ -88,7 +89,7 @@ pub fn ProportionCodec.encode(self, weights: [F64]) -> u64 fails BadValue {
   }
 
   if weights.size != @parts() { fail :wrong_length(@parts()) }
-  shares = round_to_shares(whole_weights(weights), @simplex.total)
+  shares = closest_shares(weights, @simplex.total)
   proof shares_survive(self, shares)
   @simplex.code_of(shares)
 }

@@ -4,6 +4,8 @@
 
 must not panic
 
+import big { Integer }
+import ../grids/exact_rounding { values_of }
 import ../grids/rounding { Weight, weight_bits }
 import ./problems { BadValue }
 
@@ -73,6 +75,24 @@ pub fn whole_weights(weights: [F64]) -> List<Weight> fails BadValue {
   scaled
 }
 
+// Counts each weight in the smallest positive float, which loses nothing but can take 2,098 bits.
+pub fn exact_weights(weights: [F64]) -> List<Integer> {
+  claim values_of(result) == exact_sizes(weights)
+  claim every weight in result { weight.value() >= 0 }
+  claim if are_weights(weights) { values_of(result).sum() > 0 }
+
+  weights.map(exact_weight)
+}
+
+fn exact_weight(x: F64) -> Integer {
+  claim result.value() == units_of(x)
+  claim (result.value() == 0) == (x == 0.0)
+
+  Binary { significand, exponent } = binary_of(x)
+  proof big_power_is_shift(exponent)
+  Integer.from_int(significand).shl(exponent)
+}
+
 fn binary_of(x: F64) -> Binary {
   claim result.significand << result.exponent == units_of(x)
 
@@ -101,6 +121,34 @@ fn whole_weight(x: F64, width: Width) -> Weight {
   if shift >= 0 { significand << shift } else { significand >> min(-shift, 53) }
 }
 
+// Scaling rounds a weight down, unless the result is long enough to hold all 53 of its bits.
+pub proof fn loses_under_one(x: F64, width: Width) {
+  spec (exact, step) = (units_of(x) << 60, 1 << width)
+  spec scaled = exact / step
+  claim scaled * step <= exact < (scaled + 1) * step
+  claim if scaled >= 1 << 52 or x == 0.0 { scaled * step == exact }
+
+  spec binary = binary_of(x)
+  long_results_are_exact(binary.significand, binary.exponent, width)
+}
+
+proof fn long_results_are_exact(n: Int, exponent: Int, width: Int) {
+  require 0 <= n < 1 << 53, exponent >= 0, width >= 0
+
+  spec (exact, step) = ((n << exponent) << 60, 1 << width)
+  claim exact / step < 1 << 52 or exact / step * step == exact
+
+  spec shift = exponent + 60 - width
+  shift_of_sum(exponent, 60)
+  if shift >= 0 {
+    shift_of_sum(shift, width)
+    factor_cancels(n << shift, 1, step)
+  } else {
+    shift_of_sum(-shift, exponent + 60)
+    factor_cancels(n, 1 << -shift, 1 << (exponent + 60))
+  }
+}
+
 proof fn units_keep_order(a: F64, b: F64) {
   require 0.0 <= a <= b, b.is_finite()
   claim units_of(a) <= units_of(b)
@@ -125,4 +173,11 @@ proof fn shifts_combine(n: Int, exponent: Int, width: Int) {
 proof fn factor_cancels(n: Int, divisor: Int, factor: Int) {
   require n >= 0, divisor > 0, factor > 0
   claim n * factor / (divisor * factor) == n / divisor
+}
+
+proof fn big_power_is_shift(count: Int) {
+  require count >= 0
+  claim big.power(2, count) == 1 << count
+
+  if count > 0 { big_power_is_shift(count - 1) }
 }

@@ -1,0 +1,123 @@
+// Largest remainders, as in rounding.stet, for weights of any size. This is much slower.
+
+must only panic explicitly
+
+import big { Integer }
+import ./counting { Total }
+import ./rounding { favors_earlier, is_closest, shortfall }
+
+pub spec fn values_of(numbers: [Integer]) -> [Int] { numbers.map(number => number.value()) }
+
+pub fn round_exactly(weights: [Integer], total: Total) -> List<Int> {
+  proved require values_of(weights).sum() > 0, every weight in weights { weight.value() >= 0 }
+  claim result.sum() == total and every share in result { share >= 0 }
+  claim is_closest(result, values_of(weights), total)
+  claim favors_earlier(result, values_of(weights), total)
+
+  whole = sum_of(weights)
+  var shares = List<Int>(), shortfalls = List<Integer>(), spare: Int = total
+  for at, weight in weights {
+    invariant shares.size == at and shortfalls.size == at
+    invariant every i in 0..at {
+      shortfalls[i].value() == shortfall(shares[i], weights[i].value(), whole.value(), total)
+        and shares[i] >= 0
+        and 0 <= shortfalls[i].value() < whole.value()
+    }
+
+    invariant spare == total - shares.sum() and 0 <= spare <= total
+    invariant values_of(shortfalls).sum() >= 0
+    invariant values_of(shortfalls).sum()
+      == values_of(weights)[..at].sum() * total - shares.sum() * whole.value()
+
+    share = rounded_down(weight, whole, total)
+    prove values_of(weights)[..at].sum() + weight.value() <= whole.value()
+    proof stays_within_total(
+      shares.sum() + share,
+      values_of(weights)[..at].sum() + weight.value(),
+      whole.value(),
+      total,
+    )
+    shares.push(share)
+    shortfalls.push(shortfall_of(share, weight, whole, total))
+    spare -= share
+  }
+
+  while spare > 0 {
+    invariant every i in 0..weights.size {
+      shortfalls[i].value() == shortfall(shares[i], weights[i].value(), whole.value(), total)
+        and shares[i] >= 0
+        and shortfalls[i].value().abs() < whole.value()
+    }
+
+    invariant every i in 0..weights.size {
+      every j in 0..weights.size {
+        shortfalls[i].value() - shortfalls[j].value() + Int(i < j) <= whole.value()
+      }
+    }
+
+    invariant spare >= 0 and spare == total - shares.sum()
+    invariant values_of(shortfalls).sum() == spare * whole.value()
+
+    neediest = find_largest(shortfalls)
+    prove shortfalls[neediest].value() > 0
+    shares[neediest] += 1
+    shortfalls[neediest] = shortfalls[neediest].sub(whole)
+    spare -= 1
+  }
+
+  shares
+}
+
+fn rounded_down(weight: Integer, whole: Integer, total: Total) -> Int {
+  proved require 0 <= weight.value() <= whole.value(), whole.value() > 0
+  claim never panics
+  claim 0 <= result <= total
+  claim 0 <= shortfall(result, weight.value(), whole.value(), total) < whole.value()
+
+  // `div_rem` is recursive, so it can't be proved never to panic.
+  division =
+    weight.mul_int(total).magnitude.long_div_rem(whole.magnitude) else panic("the whole isn't zero")
+  Int(division.quotient.to_u64() else panic("a share is at most the total"))
+}
+
+fn shortfall_of(share: Int, weight: Integer, whole: Integer, total: Total) -> Integer {
+  claim result.value() == shortfall(share, weight.value(), whole.value(), total)
+
+  weight.mul_int(total).sub(whole.mul_int(share))
+}
+
+fn sum_of(numbers: [Integer]) -> Integer {
+  claim result.value() == values_of(numbers).sum()
+
+  var sum = Integer.from_int(0)
+  for at, number in numbers {
+    invariant sum.value() == values_of(numbers)[..at].sum()
+
+    sum = sum.add(number)
+  }
+
+  sum
+}
+
+fn find_largest(numbers: [Integer]) -> Size {
+  proved require numbers.size > 0
+  claim result < numbers.size
+  claim every at, number in numbers { number.value() + Int(at < result) <= numbers[result].value() }
+
+  var largest = 0
+  for at in 1..numbers.size {
+    invariant 0 <= largest < at
+    invariant every i in 0..at {
+      numbers[i].value() + Int(i < largest) <= numbers[largest].value()
+    }
+
+    if numbers[at].compare(numbers[largest]) > 0 { largest = at }
+  }
+
+  largest
+}
+
+proof fn stays_within_total(share: Int, weight: Int, whole: Int, total: Total) {
+  require whole > 0, weight <= whole, shortfall(share, weight, whole, total) >= 0
+  claim share <= total
+}
