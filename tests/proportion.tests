@@ -1,6 +1,6 @@
 import big { Integer }
 import math
-import packed_units { BadItem, ProportionCodec, UnusedCode }
+import packed_units { BadItem, ProportionCodec, Report, UnusedCode }
 import random
 
 type PartCount = Int where 1 <= it <= 40
@@ -247,6 +247,18 @@ test "a report finds the worst list" (parts: PartCount, bits: Budget, seed: u32)
   expect errors.all(list => list.all(gap => gap <= report.worst_error + 1e-15))
   expect report.worst_index is some(at)
     and errors[at].any(gap => gap.is_near(report.worst_error, 1e-15))
+}
+
+test "a report is true on the finest grid, and in a tie" {
+  // Sevenths of 2^53 are 3/7 of a unit off, and thirds are 1/3.
+  lists: List<List<F64>> = [[1.0, 2.0], [3.0, 4.0]]
+  expect ProportionCodec.with_bits(2, 64).report(lists)
+    == Report { worst_error: F64(3.0 / 7.0).ldexp(-53), worst_index: 1 }
+
+  // Both are half a unit off.
+  tied: List<List<F64>> = [[1.0, 19.0], [1.0, 3.0]]
+  expect ProportionCodec.with_total(2, 10).report(tied)
+    == Report { worst_error: 0.05, worst_index: 0 }
 }
 
 test "a report names the list that can't be packed" {
