@@ -249,6 +249,18 @@ test "a report finds the worst list" (parts: PartCount, bits: Budget, seed: u32)
     and errors[at].any(gap => gap.is_near(report.worst_error, 1e-15))
 }
 
+test "an error is the float that's nearest to the exact one" (bits: Budget, seed: u32) {
+  codec = ProportionCodec.with_bits(each(1, 2, 3, 6), bits)
+  var rng = random.new(seed)
+  spread_out = List.filled_by(codec.parts(), _ => (rng.normal() * 10.0).exp())
+  for weights in [spread_out, weights_near_a_tie(codec, edit rng)] {
+    (shortfalls, unit) = exact_shortfalls(codec.decode(codec.encode(weights)), weights)
+    errors =
+      shortfalls.filter_map(short => short.abs().divide_to_float(unit.mul_int(codec.total())))
+    expect codec.error(weights) == errors.max()
+  }
+}
+
 test "a report is true on the finest grid, and in a tie" {
   // Sevenths of 2^53 are 3/7 of a unit off, and thirds are 1/3.
   lists: List<List<F64>> = [[1.0, 2.0], [3.0, 4.0]]
