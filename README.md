@@ -83,7 +83,8 @@ finds the nearest point, and scales it back (codecs/).
 - A decoded direction or rotation has a squared length within 1e-14 of one. Decoded shares are never
   negative, and add up exactly to the total. `decode` takes every code below `code_count()`, and
   `decode_lossy` takes any number.
-- `encode` never panics, and refuses only the values that are listed above.
+- `encode` never panics, and refuses only the values that are listed above. `ProportionCodec.error`
+  never panics either.
 - A code fits in the budget that was given to `with_bits`, and the next finer grid wouldn't, unless
   the total is already 2^53. For directions and rotations, `bits()` is enough to rebuild the codec.
 - `with_tolerance` gives a codec whose `max_error()` is within the tolerance whenever some budget has
@@ -114,6 +115,7 @@ finds the nearest point, and scales it back (codecs/).
 - No error is above `max_error()`, which is what keeps a tolerance. This is tried at every budget
   from 6 bits up, on random values and where the grid is coarsest.
 - `error` is the angle or the fraction that's described above, and is never a NaN, which a report
-  couldn't rank.
+  couldn't rank. An angle is right to within 1e-14. A fraction is the nearest float, though below
+  1e-307 it can be the next one.
 - `decode_lossy` agrees with `decode` on the codes that are in use.
 - A refusal gives the right reason.

@@ -3,13 +3,14 @@
 must only panic explicitly
 
 import ../grids/counting { Parts, Total, max_total, ways_below, ways_to_share }
-import ../grids/rounding { favors_earlier, is_closest, sum_of }
+import ../grids/exact_rounding { worst_gap }
+import ../grids/rounding { favors_earlier, is_closest }
 import ../grids/search { last_fitting }
 import ../grids/simplex { Simplex, first_code, is_sharing }
 import ./budget { Bits, bits_for, check_budget, max_bits }
 import ./problems { BadItem, BadSetup, BadValue, UnusedCode }
 import ./report { Report, is_report_on, measure }
-import ./scaling { are_weights, exact_sizes, whole_weights }
+import ./scaling { are_weights, exact_sizes, exact_weights }
 import ./shares { closest_shares }
 
 pub type ProportionCodec { simplex: Simplex }
@@ -132,16 +133,10 @@ pub fn ProportionCodec.decode_lossy(self, code: u64) -> List<Int> {
 
 // Returns how far off the worst part comes back, as a fraction of the whole.
 pub fn ProportionCodec.error(self, weights: [F64]) -> F64 fails BadValue {
+  claim never panics
+
   shares = @simplex.shares_at(@encode(weights))
-  scaled = whole_weights(weights)
-  whole = F64(sum_of(scaled))
-
-  var worst = 0.0
-  for at, share in shares {
-    worst = max(worst, (F64(share) / F64(@total()) - F64(scaled[at]) / whole).abs())
-  }
-
-  worst
+  worst_gap(shares, exact_weights(weights), @simplex.total)
 }
 
 // Finds the list with the largest `error`.

@@ -5,7 +5,7 @@
 must not panic
 
 import big { Integer }
-import ../grids/exact_rounding { values_of }
+import ../grids/exact_rounding { power_is_shift, values_of }
 import ../grids/rounding { Weight, weight_bits }
 import ./problems { BadValue }
 
@@ -89,7 +89,7 @@ fn exact_weight(x: F64) -> Integer {
   claim (result.value() == 0) == (x == 0.0)
 
   Binary { significand, exponent } = binary_of(x)
-  proof big_power_is_shift(exponent)
+  proof power_is_shift(exponent)
   Integer.from_int(significand).shl(exponent)
 }
 
@@ -173,11 +173,4 @@ proof fn shifts_combine(n: Int, exponent: Int, width: Int) {
 proof fn factor_cancels(n: Int, divisor: Int, factor: Int) {
   require n >= 0, divisor > 0, factor > 0
   claim n * factor / (divisor * factor) == n / divisor
-}
-
-proof fn big_power_is_shift(count: Int) {
-  require count >= 0
-  claim big.power(2, count) == 1 << count
-
-  if count > 0 { big_power_is_shift(count - 1) }
 }

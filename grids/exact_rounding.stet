@@ -2,7 +2,7 @@
 
 must only panic explicitly
 
-import big { Integer }
+import big { Integer, Nat, power }
 import ./counting { Total }
 import ./rounding { favors_earlier, is_closest, shortfall }
 
@@ -68,6 +68,30 @@ pub fn round_exactly(weights: [Integer], total: Total) -> List<Int> {
   shares
 }
 
+// Returns how far off the worst share is, as a fraction of the total. This works in integers,
+// since a gap on a fine grid is smaller than the rounding of a share's own fraction.
+pub fn worst_gap(shares: [Int], weights: [Integer], total: Total) -> F64 {
+  proved require shares.size == weights.size, values_of(weights).sum() > 0
+
+  whole = sum_of(weights)
+  gaps =
+    List.filled_by(shares.size, at => shortfall_of(shares[at], weights[at], whole, total).abs())
+  ratio_of(gaps[find_largest(gaps)].magnitude, whole.mul_int(total).magnitude)
+}
+
+// `divide_to_float` doesn't claim when it has an answer, so a caller couldn't rule out a panic.
+fn ratio_of(above: Nat, below: Nat) -> F64 {
+  proved require below.value() > 0
+  claim never panics
+
+  // The quotient gets over 60 bits. Its last marks a remainder, so that it can't pass for a tie.
+  (up, down) = (below.bit_length() + 62, above.bit_length())
+  proof quotient_fits(above.value(), below.value(), down, below.bit_length())
+  division = above.shl(up).long_div_rem(below.shl(down)) else panic("the divisor isn't zero")
+  quotient = division.quotient.to_u64() else panic("the quotient has at most 63 bits")
+  F64(quotient | u64(not division.remainder.is_zero())).ldexp(down - up)
+}
+
 fn rounded_down(weight: Integer, whole: Integer, total: Total) -> Int {
   proved require 0 <= weight.value() <= whole.value(), whole.value() > 0
   claim never panics
@@ -120,4 +144,21 @@ fn find_largest(numbers: [Integer]) -> Size {
 proof fn stays_within_total(share: Int, weight: Int, whole: Int, total: Total) {
   require whole > 0, weight <= whole, shortfall(share, weight, whole, total) >= 0
   claim share <= total
+}
+
+proof fn quotient_fits(above: Int, below: Int, above_bits: Int, below_bits: Int) {
+  require 0 <= above < power(2, above_bits), below_bits > 0, power(2, below_bits - 1) <= below
+  claim above * power(2, below_bits + 62) / (below * power(2, above_bits)) < 1 << 63
+
+  power_is_shift(below_bits - 1)
+  power_is_shift(below_bits + 62)
+  shift_of_sum(below_bits - 1, 63)
+  prove above * power(2, below_bits - 1) < below * power(2, above_bits)
+}
+
+pub proof fn power_is_shift(count: Int) {
+  require count >= 0
+  claim power(2, count) == 1 << count
+
+  if count > 0 { power_is_shift(count - 1) }
 }

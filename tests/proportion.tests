@@ -262,10 +262,10 @@ test "an error is the float that's nearest to the exact one" (bits: Budget, seed
 }
 
 test "a report is true on the finest grid, and in a tie" {
-  // Sevenths of 2^53 are 3/7 of a unit off, and thirds are 1/3.
-  lists: List<List<F64>> = [[1.0, 2.0], [3.0, 4.0]]
+  // With a total of 2^53, these are 1/3, 2/7 and 3/7 of a unit off.
+  lists: List<List<F64>> = [[1.0, 2.0], [3.0, 4.0], [1.0, 6.0]]
   expect ProportionCodec.with_bits(2, 64).report(lists)
-    == Report { worst_error: F64(3.0 / 7.0).ldexp(-53), worst_index: 1 }
+    == Report { worst_error: F64(3.0 / 7.0).ldexp(-53), worst_index: 2 }
 
   // Both are half a unit off.
   tied: List<List<F64>> = [[1.0, 19.0], [1.0, 3.0]]
