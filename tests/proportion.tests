@@ -193,6 +193,7 @@ test "a tolerance is kept, with no bit to spare" (parts: PartCount, seed: u32) {
   var rng = random.new(seed)
   tolerance = ProportionCodec.with_bits(parts, 64).max_error().pow(rng.float())
   codec = ProportionCodec.with_tolerance(parts, tolerance)
+  expect codec.total() == ProportionCodec.with_bits(parts, codec.bits()).total()
   if parts > 1 and codec.total() > 1 {
     expect ProportionCodec.with_bits(parts, codec.bits() - 1).max_error() > tolerance
   }
@@ -208,7 +209,8 @@ test "a tolerance that 64 bits can't keep is refused" {
   finest = ProportionCodec.with_bits(8, 64).max_error()
   too_fine = each(finest * 0.99, 0.0, -1.0, F64.nan())
   expect ProportionCodec.with_tolerance(8, finest).bits() == 64
-  expect ProportionCodec.with_tolerance(8, too_fine) fails :tolerance_too_fine(_)
+  expect ProportionCodec.with_tolerance(8, too_fine) fails :tolerance_too_fine(offered)
+    and offered == finest
   expect ProportionCodec.with_tolerance(0, 0.5) fails :bad_part_count
 }
 
@@ -228,6 +230,13 @@ test "the worst list at every budget stays within the error bound" {
   weights[codec.parts() - 1] += F64(codec.parts() * (codec.total() - 1))
   error = gaps(codec.decode(codec.encode(weights)), weights)[0]
   expect codec.max_error() - 1e-13 < error <= codec.max_error()
+}
+
+test "the smallest totals keep the error bound too" (parts: PartCount, seed: u32) {
+  codec = ProportionCodec.with_total(parts, each(1, 2, 3, 7, 15))
+  var rng = random.new(seed)
+  weights = List.filled_by(parts, _ => rng.normal().exp())
+  expect gaps(codec.decode(codec.encode(weights)), weights).all(gap => gap <= codec.max_error())
 }
 
 // A NaN would slip past a report's comparisons, and its claims.

@@ -156,7 +156,8 @@ test "a tolerance that 64 bits can't keep is refused" {
   finest = RotationCodec.with_bits(64).max_error()
   too_fine = each(finest * 0.99, 0.0, -1.0, F64.nan())
   expect RotationCodec.with_tolerance(finest).bits() == 64
-  expect RotationCodec.with_tolerance(too_fine) fails :tolerance_too_fine(_)
+  expect RotationCodec.with_tolerance(too_fine) fails :tolerance_too_fine(offered)
+    and offered == finest
 }
 
 test "the middle of a cell by the identity comes close to the error bound, and stays within it" {
