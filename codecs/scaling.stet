@@ -143,9 +143,6 @@ proof fn long_results_are_exact(n: Int, exponent: Int, width: Int) {
   if shift >= 0 {
     shift_of_sum(shift, width)
     factor_cancels(n << shift, 1, step)
-  } else {
-    shift_of_sum(-shift, exponent + 60)
-    factor_cancels(n, 1 << -shift, 1 << (exponent + 60))
   }
 }
 

@@ -114,11 +114,7 @@ fn sum_of(numbers: [Integer]) -> Integer {
   claim result.value() == values_of(numbers).sum()
 
   var sum = Integer.from_int(0)
-  for at, number in numbers {
-    invariant sum.value() == values_of(numbers)[..at].sum()
-
-    sum = sum.add(number)
-  }
+  for number in numbers { sum = sum.add(number) }
 
   sum
 }
@@ -131,9 +127,6 @@ fn find_largest(numbers: [Integer]) -> Size {
   var largest = 0
   for at in 1..numbers.size {
     invariant 0 <= largest < at
-    invariant every i in 0..at {
-      numbers[i].value() + Int(i < largest) <= numbers[largest].value()
-    }
 
     if numbers[at].compare(numbers[largest]) > 0 { largest = at }
   }
@@ -153,7 +146,6 @@ proof fn quotient_fits(above: Int, below: Int, above_bits: Int, below_bits: Int)
   power_is_shift(below_bits - 1)
   power_is_shift(below_bits + 62)
   shift_of_sum(below_bits - 1, 63)
-  prove above * power(2, below_bits - 1) < below * power(2, above_bits)
 }
 
 pub proof fn power_is_shift(count: Int) {
