@@ -7,9 +7,15 @@
   into a valid value, for callers who would rather carry on.
 - **Can a code be wider than 64 bits?** The spec says "integer codes". They are u64s, so a larger
   budget is refused. That is only felt with long lists of proportions.
-- **Should an exact tie always go the same way?** The spec doesn't say. Float rounding settles some
-  ties before the order below does. Exact arithmetic would end that, but it would be slower and would
-  change the codes that those values get, so they are left as they are.
+- **Should directions and rotations be compared exactly, as proportions are?** Float rounding settles
+  some ties before the order below does, and can pick the further of two codes that differ by a few
+  times 1e-16 radians, as for (-6, 5, 7) in 62 bits. That's about the rounding of a decoded value
+  itself. Exact arithmetic would end both, but it would be slower and would change the codes that
+  those values get, so they are left as they are.
+- **Should a tolerance for proportions allow for the caller's rounding?** `max_error()` adds 4.4e-16
+  for each part, so that it still holds once shares are divided into floats. So one part can't have a
+  tolerance of 0, and two parts within 1e-15 take 52 bits, where the whole shares need only 49.
+  Leaving it out would change the codec that such a tolerance gets.
 
 ## Rules that must always hold
 1. What I decode is valid: a direction or a rotation has unit length, and proportions are whole

@@ -94,8 +94,9 @@ finds the nearest point, and scales it back (codecs/).
 - q and -q get the same code.
 - A direction or a rotation gets the closest corner of the grid cell that it lands in, and `decode`
   points at that corner. Distances are floats, so another corner's squared distance may be less by
-  up to 1e-11 of a squared grid step. If the encoder's own distances are equal, the tie goes as
-  NOTES.md says.
+  up to 1e-11 of a squared grid step. They're measured from the value once it's been scaled onto the
+  grid, and the proof doesn't cover the rounding of that. If the encoder's own distances are equal,
+  the tie goes as NOTES.md says.
 - Against the exact values of your weights, each share that comes back is less than one unit off,
   moving a unit between shares brings them no closer, a tie goes to the earlier part, and a zero
   stays zero.
@@ -109,13 +110,15 @@ finds the nearest point, and scales it back (codecs/).
 - Codes keep their meaning from one version to the next. tests/format.tests pins each budget's grid,
   about a hundred codes of each, and the codes that some fixed values get. For proportions, it tries
   six lengths of list.
-- No code outside the cell is closer to a direction or a rotation. This is compared with every code
-  at some budgets up to 16 bits, and with nearby codes up to 64.
+- No other code, in the cell or outside it, is closer to the direction or the rotation that you gave,
+  beyond float rounding. This is compared with every code at some budgets up to 16 bits, and with
+  nearby codes up to 64, where none may be closer by over 1e-14 radians.
 - Passing a decoded value to `encode` gives its code again.
 - No error is above `max_error()`, which is what keeps a tolerance. This is tried at every budget
-  from 6 bits up, on random values and where the grid is coarsest.
+  from 6 bits up, on random values and where the grid is coarsest, and more lightly below that.
 - `error` is the angle or the fraction that's described above, and is never a NaN, which a report
   couldn't rank. An angle is right to within 1e-14. A fraction is the nearest float, though below
   1e-307 it can be the next one.
 - `decode_lossy` agrees with `decode` on the codes that are in use.
-- A refusal gives the right reason.
+- A refusal gives the right reason, and a refused tolerance gives the finest one on offer.
+- A codec of any size is made or refused quickly.

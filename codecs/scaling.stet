@@ -41,7 +41,7 @@ pub spec fn is_scaling(scaled: [Weight], weights: [F64], width: Width) -> Bool {
 
 // Scales the weights by the power of two that gives the largest one `weight_bits` bits. Unlike a
 // division by their sum, that can't overflow, and it keeps whole numbers such as decoded shares in
-// their exact ratios.
+// their exact ratios. A much smaller weight can lose its last bits.
 pub fn whole_weights(weights: [F64]) -> List<Weight> fails BadValue {
   claim succeeds == are_weights(weights)
   claim if succeeds { result.size == weights.size and result.sum() > 0 }
