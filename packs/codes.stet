@@ -4,7 +4,8 @@ must not panic
 
 import cursor/low_bits
 import ../codecs/budget { Bits, bits_for }
-import ./problems { BadIndex, BadPack }
+import ../codecs/problems { BadItem, BadValue }
+import ./problems as pack_problems { BadIndex, BadPack }
 
 // The codes stay as they came, since any number of them fit in no bytes when the width is 0.
 pub type Codes {
@@ -12,6 +13,16 @@ pub type Codes {
   pub readonly count: Size,
   pub readonly code_count: u64,
 } where code_count > 0
+
+pub fn encode_all<T>(items: [T], encode: fn(T) -> u64 fails BadValue) -> List<u64> fails BadItem {
+  var codes = List<u64>()
+  codes.reserve(items.size)
+  for index, item in items {
+    codes.push(encode(item) catch problem { fail BadItem { index, problem } })
+  }
+
+  codes
+}
 
 // Returns the codes with no gaps between them, and zeros to fill out the last byte.
 pub fn write_codes(codes: [u64], width: Bits) -> List<u8> {

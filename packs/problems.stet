@@ -1,11 +1,23 @@
 // The ways in which a pack refuses a call.
 
-// Bytes that can't be opened.
-pub type BadPack = too_few_bytes | too_many_bytes | filling_not_zero | spare_code(Size)
+import ./header { PackKind }
+
+// Bytes that can't be opened. A case holds what was found, or for a spare code, its index.
+pub type BadPack =
+  | wrong_kind(PackKind)
+  | unknown_kind(u8)
+  | bad_header
+  | too_few_bytes
+  | too_many_bytes
+  | filling_not_zero
+  | spare_code(Size)
 
 BadPack is Shown {
   fn text(self) -> Text {
     match self {
+      :wrong_kind(kind) => "the pack holds {kind.name}"
+      :unknown_kind(byte) => "no kind of pack starts with the byte {byte}"
+      :bad_header => "packing never writes this header"
       :too_few_bytes => "the bytes end before the pack does"
       :too_many_bytes => "there are more bytes after the pack"
       :filling_not_zero => "the bits that fill out the last byte aren't all zero"
