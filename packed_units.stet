@@ -12,6 +12,7 @@ import ./codecs/budget
 import ./packs/directions
 import ./packs/header
 import ./packs/problems as pack_problems
+import ./packs/rotations
 
 pub type Bits = budget.Bits
 
@@ -20,6 +21,7 @@ pub type RotationCodec = rotation.RotationCodec
 pub type ProportionCodec = proportion.ProportionCodec
 
 pub type DirectionPack = directions.DirectionPack
+pub type RotationPack = rotations.RotationPack
 pub type PackKind = header.PackKind
 
 pub type Report = report.Report
