@@ -12,6 +12,7 @@ import ./codecs/budget
 import ./packs/directions
 import ./packs/header
 import ./packs/problems as pack_problems
+import ./packs/proportions
 import ./packs/rotations
 
 pub type Bits = budget.Bits
@@ -22,6 +23,7 @@ pub type ProportionCodec = proportion.ProportionCodec
 
 pub type DirectionPack = directions.DirectionPack
 pub type RotationPack = rotations.RotationPack
+pub type ProportionPack = proportions.ProportionPack
 pub type PackKind = header.PackKind
 
 pub type Report = report.Report
