@@ -4,10 +4,11 @@ must only panic explicitly
 
 import vectors { Vec3 }
 import ../codecs/direction { DirectionCodec }
-import ../codecs/problems { BadItem }
+import ../codecs/problems { BadItem, BadSetup }
 import ./codes { Codes, encode_all, write_codes }
 import ./header { PackKind, read_number, skip_kind, write_number }
 import ./problems as pack_problems { BadIndex, BadPack }
+import ./tolerance { smallest_codec }
 
 // An opened pack. It keeps a copy of the bytes, and decodes an item when that's asked for.
 pub type DirectionPack { codec: DirectionCodec, codes: Codes }
@@ -17,6 +18,13 @@ pub fn DirectionPack.write(codec: DirectionCodec, directions: [Vec3<F64>]) -> Li
     fails BadItem {
   codes = encode_all(directions, direction => codec.encode(direction))
   header_of(codec, codes.size) + write_codes(codes, codec.bits())
+}
+
+// Packs with the smallest budget at which a report on these directions is within an angle.
+pub fn DirectionPack.write_within(directions: [Vec3<F64>], radians: F64) -> List<u8>
+    fails BadItem | BadSetup {
+  codec = smallest_codec(directions, radians, 3, DirectionCodec.with_bits, DirectionCodec.error)
+  DirectionPack.write(codec, directions)
 }
 
 // Opens bytes that `write` could have written, and refuses any others.

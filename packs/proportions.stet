@@ -2,11 +2,14 @@
 
 must only panic explicitly
 
-import ../codecs/problems { BadItem }
+import ../codecs/budget { bits_for }
+import ../codecs/problems { BadItem, BadSetup }
 import ../codecs/proportion { ProportionCodec }
+import ../grids/counting { Parts }
 import ./codes { Codes, encode_all, write_codes }
 import ./header { PackKind, read_number, skip_kind, write_number }
 import ./problems as pack_problems { BadIndex, BadPack }
+import ./tolerance { smallest_codec }
 
 // An opened pack. It keeps a copy of the bytes, and decodes an item when that's asked for.
 pub type ProportionPack { codec: ProportionCodec, codes: Codes }
@@ -15,6 +18,22 @@ pub type ProportionPack { codec: ProportionCodec, codes: Codes }
 pub fn ProportionPack.write(codec: ProportionCodec, lists: [List<F64>]) -> List<u8> fails BadItem {
   codes = encode_all(lists, weights => codec.encode(weights))
   header_of(codec, codes.size) + write_codes(codes, codec.bits())
+}
+
+// Packs with the smallest budget at which a report on these lists is within a fraction of the
+// whole.
+pub fn ProportionPack.write_within(parts: Int, lists: [List<F64>], fraction: F64) -> List<u8>
+    fails BadItem | BadSetup {
+  part_count = Parts.of(parts) else fail BadSetup.bad_part_count
+  codec = smallest_codec(
+    lists,
+    fraction,
+    bits_for(u64(part_count)),
+    bits => ProportionCodec.with_bits(parts, bits),
+    (candidate, weights) => candidate.error(weights),
+  )
+
+  ProportionPack.write(codec, lists)
 }
 
 // Opens bytes that `write` could have written, and refuses any others.

@@ -3,11 +3,12 @@
 must only panic explicitly
 
 import extra/space { Quat }
-import ../codecs/problems { BadItem }
+import ../codecs/problems { BadItem, BadSetup }
 import ../codecs/rotation { RotationCodec }
 import ./codes { Codes, encode_all, write_codes }
 import ./header { PackKind, read_number, skip_kind, write_number }
 import ./problems as pack_problems { BadIndex, BadPack }
+import ./tolerance { smallest_codec }
 
 // An opened pack. It keeps a copy of the bytes, and decodes an item when that's asked for.
 pub type RotationPack { codec: RotationCodec, codes: Codes }
@@ -16,6 +17,13 @@ pub type RotationPack { codec: RotationCodec, codes: Codes }
 pub fn RotationPack.write(codec: RotationCodec, rotations: [Quat<F64>]) -> List<u8> fails BadItem {
   codes = encode_all(rotations, rotation => codec.encode(rotation))
   header_of(codec, codes.size) + write_codes(codes, codec.bits())
+}
+
+// Packs with the smallest budget at which a report on these rotations is within an angle.
+pub fn RotationPack.write_within(rotations: [Quat<F64>], radians: F64) -> List<u8>
+    fails BadItem | BadSetup {
+  codec = smallest_codec(rotations, radians, 6, RotationCodec.with_bits, RotationCodec.error)
+  RotationPack.write(codec, rotations)
 }
 
 // Opens bytes that `write` could have written, and refuses any others.

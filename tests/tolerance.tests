@@ -1,0 +1,186 @@
+import packed_units { BadItem, BadSetup, DirectionCodec, DirectionPack }
+import packed_units { ProportionCodec, ProportionPack, RotationCodec, RotationPack }
+import random
+import vectors { Vec3, vec3 }
+import extra/space { Quat, angle_between }
+import ./pack_helpers { hex }
+
+type PartCount = Int where 1 <= it <= 5
+
+fn width_within(directions: [Vec3<F64>], radians: F64) -> Int {
+  DirectionPack.open(DirectionPack.write_within(directions, radians)).codec().bits()
+}
+
+// The tolerance that a call offers, if it refuses the one that it was given.
+fn offer_of(write: fn() -> List<u8> fails BadItem | BadSetup) -> F64? {
+  _ = write() catch BadSetup.tolerance_too_fine(offered) { return offered }
+  none
+}
+
+test "a box's normals take 3 bits, with no error at all" {
+  normals = [vec3(1.0, 0.0, 0.0), vec3(0.0, 1.0, 0.0), vec3(0.0, 0.0, -1.0)]
+  tolerance = each(0.0, -0.0, F64(0.5).to_radians(), F64.infinity())
+  expect DirectionPack.write_within(normals, tolerance) == hex("01 03 03 5A 00")
+}
+
+test "a larger budget can be worse" {
+  (edge, face) = (vec3(1.0, 1.0, 0.0), vec3(1.0, 1.0, 1.0))
+  expect DirectionPack.write_within([edge], 0.001) == hex("01 05 01 06")
+  for bits in 6..=10 { expect DirectionCodec.with_bits(bits).error(edge) > 0.001 }
+  expect width_within([face], 0.001) == 6
+  expect width_within([edge, face], 0.001) == 15
+}
+
+test "an empty list takes the smallest budget" {
+  expect DirectionPack.write_within([], 0.0) == hex("01 03 00")
+  expect RotationPack.write_within([], 0.0) == hex("02 06 00")
+  expect ProportionPack.write_within(4, [], 0.0) == hex("03 04 01 00")
+  expect ProportionPack.open(ProportionPack.write_within(1 << 56, [], 0.0)).codec().bits() == 56
+}
+
+test "proportions get the total that their lists need" {
+  lists: List<List<F64>> = [[1.0, 0.0, 0.0, 0.0], [1.0, 1.0, 0.0, 0.0]]
+  expect ProportionPack.write_within(4, lists, each(0.004, 0.0)) == hex("03 04 02 02 10")
+  expect ProportionPack.open(ProportionPack.write_within(1, [[0.3]], 0.0)).values() == [[1 << 53]]
+}
+
+test "a refusal offers the smallest worst error of any budget" {
+  awkward = [vec3(1.0, 1.4142135623730951, 3.141592653589793)]
+  expect DirectionPack.write_within(awkward, 1e-12) fails BadSetup.tolerance_too_fine(offered)
+    and offered.is_near(2.718e-10, 1e-13)
+    and DirectionPack.write_within(awkward, offered) succeeds
+}
+
+test "a tolerance that's negative or isn't a number is refused, even for an empty list" {
+  (edge, bad) = (vec3(1.0, 1.0, 0.0), each(-1.0, F64.nan()))
+  expect DirectionCodec.with_bits(64).error(edge).is_near(4.7e-10, 1e-11)
+  expect offer_of(() => DirectionPack.write_within([edge], bad)) == 0.0
+  expect offer_of(() => DirectionPack.write_within([], bad)) == 0.0
+  expect offer_of(() => RotationPack.write_within([], bad)) == 0.0
+  expect offer_of(() => ProportionPack.write_within(3, [], bad)) == 0.0
+}
+
+test "the first bad item is refused, whatever the tolerance" {
+  tolerance = each(-1.0, F64.nan(), 0.0, 0.01, F64.infinity())
+  (first, zero) = (each(vec3(1.0, 0.0, 0.0), vec3(0.1, 0.7, 3.14)), vec3(0.0, 0.0, 0.0))
+  expect DirectionPack.write_within([first, zero, zero], tolerance) fails BadItem {
+    index: 1,
+    problem: :all_zero,
+  }
+
+  rotations = [Quat { parts: [0.1, 0.7, 3.14, 1.0] }, Quat { parts: [F64.nan(), 0.0, 0.0, 1.0] }]
+  expect RotationPack.write_within(rotations, tolerance) fails BadItem {
+    index: 1,
+    problem: :not_finite,
+  }
+
+  expect ProportionPack.write_within(2, [[0.1, 0.7], [1.0]], tolerance) fails BadItem {
+    index: 1,
+    problem: :wrong_length(2),
+  }
+}
+
+test "a bad number of parts is refused before a bad item" {
+  expect ProportionPack.write_within(
+    each(-1, 0, (1 << 56) + 1),
+    [[0.0]],
+    -1.0,
+  ) fails BadSetup.bad_part_count
+}
+
+// Small whole numbers come back exactly at some budgets, and not at the next.
+fn random_part(edit rng: random.Rng) -> F64 {
+  if rng.below(4) == 0 { 1.0 - rng.float() } else { F64(1 + rng.below(3)) }
+}
+
+// Follows the rule's own words, given each budget's report, smallest first. The tolerances are at
+// a report's error and just under it.
+fn check_against_reports<E>(
+  worst_errors: [F64],
+  edit rng: random.Rng,
+  write_at: fn(Size) -> List<u8> fails E,
+  write_within: fn(F64) -> List<u8> fails BadItem | BadSetup,
+) {
+  finest = worst_errors.min_by(error => error) else panic("there's a budget")
+  for error in [finest, worst_errors[rng.below(worst_errors.size)]] {
+    for tolerance in [error, error * (1.0 - 1e-15) - 1e-300] {
+      if worst_errors.find_where(worst => worst <= tolerance) is some(at) {
+        expect write_within(tolerance) == write_at(at)
+      } else {
+        expect offer_of(() => write_within(tolerance)) == finest
+      }
+    }
+  }
+}
+
+test "directions get the first budget whose report is within the tolerance" (seed: u32) {
+  var rng = random.new(seed)
+  directions = List.filled_by(rng.below(4), _ => {
+    vec3(random_part(edit rng), -random_part(edit rng), random_part(edit rng))
+  })
+
+  codecs = List.filled_by(62, at => DirectionCodec.with_bits(3 + at))
+  check_against_reports(
+    codecs.map(codec => codec.report(directions).worst_error),
+    edit rng,
+    at => DirectionPack.write(codecs[at], directions),
+    radians => DirectionPack.write_within(directions, radians),
+  )
+}
+
+test "rotations get the first budget whose report is within the tolerance" (seed: u32) {
+  var rng = random.new(seed)
+  rotations = List.filled_by(rng.below(4), _ => {
+    Quat { parts: [random_part(edit rng), -random_part(edit rng), random_part(edit rng), 1.0] }
+  })
+
+  codecs = List.filled_by(59, at => RotationCodec.with_bits(6 + at))
+  check_against_reports(
+    codecs.map(codec => codec.report(rotations).worst_error),
+    edit rng,
+    at => RotationPack.write(codecs[at], rotations),
+    radians => RotationPack.write_within(rotations, radians),
+  )
+}
+
+test "lists get the first budget whose report is within the tolerance" (
+  parts: PartCount,
+  seed: u32,
+) {
+  var rng = random.new(seed)
+  lists = List.filled_by(rng.below(4), _ => List.filled_by(parts, _ => random_part(edit rng)))
+  var codecs = List<ProportionCodec>()
+  for bits in 0..=64 {
+    codecs.push(ProportionCodec.with_bits(parts, bits) catch _ { continue })
+  }
+
+  check_against_reports(
+    codecs.map(codec => codec.report(lists).worst_error),
+    edit rng,
+    at => ProportionPack.write(codecs[at], lists),
+    fraction => ProportionPack.write_within(parts, lists, fraction),
+  )
+}
+
+test "what's read from the pack is within the tolerance" (seed: u32) {
+  var rng = random.new(seed)
+  tolerance = F64(10).pow(-5.0 * rng.float())
+  directions = List.filled_by(5, _ => vec3(rng.normal(), rng.normal(), rng.normal()))
+  for at, back in DirectionPack.open(DirectionPack.write_within(directions, tolerance)).values() {
+    expect angle_between(directions[at], back) <= tolerance + 1e-14
+  }
+
+  rotations = directions.map(direction => Quat.from_rotation_vector(direction))
+  for at, back in RotationPack.open(RotationPack.write_within(rotations, tolerance)).values() {
+    expect rotations[at].inverse().times(back).to_rotation_vector().length() <= tolerance + 1e-14
+  }
+
+  lists = List.filled_by(5, _ => List.filled_by(3, _ => 1.0 - rng.float()))
+  pack = ProportionPack.open(ProportionPack.write_within(3, lists, tolerance))
+  for at, shares in pack.values() {
+    for part, share in shares {
+      fraction = lists[at][part] / (lists[at][0] + lists[at][1] + lists[at][2])
+      expect (F64(share) / F64(pack.codec().total()) - fraction).abs() <= tolerance + 1e-15
+    }
+  }
+}
