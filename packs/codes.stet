@@ -57,28 +57,26 @@ pub fn Codes.refuse_spares(self) fails BadPack {
   }
 }
 
+// A spare code wraps around to one that's in use, as in `decode_lossy`.
 pub fn Codes.get(self, index: Int) -> u64 fails BadIndex {
   if not (0 <= index < @count) { fail BadIndex { index, count: @count } }
-  @wrapped_at(index)
+  @written_at(index) % @code_count
 }
 
-// A spare code wraps around to one that's in use, as in `decode_lossy`.
-pub fn Codes.wrapped_at(self, index: Size) -> u64 { @written_at(index) % @code_count }
-
-fn Codes.written_at(self, index: Size) -> u64 {
+pub inline fn Codes.written_at(self, index: Size) -> u64 {
   width = bits_for(@code_count)
   field_at(@bytes, index * width, width)
 }
 
 // One peek is only good for 57 bits, so a field is read in two halves.
-fn field_at(bytes: [u8], position: Int, width: Bits) -> u64 {
+inline fn field_at(bytes: [u8], position: Int, width: Bits) -> u64 {
   proved require 0 <= position <= 1 << 62
 
   if width <= 32 { return short_field_at(bytes, position, width) }
   short_field_at(bytes, position, 32) + (1 << 32) * short_field_at(bytes, position + 32, width - 32)
 }
 
-fn short_field_at(bytes: [u8], position: Int, width: Bits) -> u64 {
+inline fn short_field_at(bytes: [u8], position: Int, width: Bits) -> u64 {
   proved require position >= 0, width <= 32
 
   low_bits.peek_at(bytes, position) & ((u64(1) << width) - 1)

@@ -57,7 +57,7 @@ pub fn DirectionPack.value_at(self, index: Int) -> Vec3<F64> fails BadIndex {
 
 // Decodes every item. If the bytes came from a stranger, check `count()` first.
 pub fn DirectionPack.values(self) -> List<Vec3<F64>> {
-  List.filled_by(@count(), index => @codec.decode_lossy(@codes.wrapped_at(index)))
+  List.filled_by(@count(), index => @codec.decode_lossy(@codes.written_at(index)))
 }
 
 fn header_of(codec: DirectionCodec, count: Size) -> List<u8> {

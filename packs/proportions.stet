@@ -71,7 +71,7 @@ pub fn ProportionPack.value_at(self, index: Int) -> List<Int> fails BadIndex {
 // Decodes every item. A few bytes can stand for 2^56 items, or for one with 2^56 parts. So if they
 // came from a stranger, check `count()` and `codec().parts()` first.
 pub fn ProportionPack.values(self) -> List<List<Int>> {
-  List.filled_by(@count(), index => @codec.decode_lossy(@codes.wrapped_at(index)))
+  List.filled_by(@count(), index => @codec.decode_lossy(@codes.written_at(index)))
 }
 
 fn header_of(codec: ProportionCodec, count: Size) -> List<u8> {

@@ -56,7 +56,7 @@ pub fn RotationPack.value_at(self, index: Int) -> Quat<F64> fails BadIndex {
 
 // Decodes every item. If the bytes came from a stranger, check `count()` first.
 pub fn RotationPack.values(self) -> List<Quat<F64>> {
-  List.filled_by(@count(), index => @codec.decode_lossy(@codes.wrapped_at(index)))
+  List.filled_by(@count(), index => @codec.decode_lossy(@codes.written_at(index)))
 }
 
 fn header_of(codec: RotationCodec, count: Size) -> List<u8> {
