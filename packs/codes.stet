@@ -4,6 +4,7 @@ must not panic
 
 part proofs/codes
 
+import cost
 import cursor/low_bits { Writer, bit_at, number_at }
 import ../codecs/budget { Bits, bits_for }
 import ../codecs/problems { BadItem, BadValue }
@@ -29,6 +30,21 @@ pub spec fn code_in(bytes: [u8], index: Int, width: Int) -> Int {
 pub spec fn holds_codes(bytes: [u8], codes: [u64], width: Int) -> Bool {
   is_filled_out(bytes, codes.size * width)
     and every index, code in codes { code_in(bytes, index, width) == code }
+}
+
+// There's only one way to write a list of codes.
+pub proof fn same_codes_same_bytes(a: [u8], b: [u8], count: Size, width: Bits) {
+  require is_filled_out(a, count * width), is_filled_out(b, count * width)
+  require every index in 0..count { code_in(a, index, width) == code_in(b, index, width) }
+  claim a == b
+
+  same_codes_same_bits(a, b, count, width)
+  same_number_same_bits(a, b, count * width, 8 * a.size - count * width)
+  prove every at in 0..a.size { a[at] == b[at] } by {
+    low_bits.same_bits_give_same_number(a, 8 * at, b, 8 * at, 8)
+    low_bits.byte_is_number(a, at)
+    low_bits.byte_is_number(b, at)
+  }
 }
 
 pub fn encode_all<T>(items: [T], encode: fn(T) -> u64 fails BadValue) -> List<u64> fails BadItem {
@@ -93,6 +109,7 @@ inline fn put_code(edit writer: Writer, code: u64, width: Bits) {
 // Takes bytes that hold exactly `count` codes, some of which may be spare.
 pub fn Codes.open(bytes: [u8], count: Size, code_count: u64) -> Codes fails BadPack {
   proved require code_count > 0
+  claim cost.steps() <= bytes.size + 1
   claim succeeds == is_filled_out(bytes, count * bits_for(code_count))
   claim if succeeds {
     result.bytes == bytes and result.count == count and result.code_count == code_count
@@ -111,6 +128,7 @@ pub spec fn Codes.is_spare(self, index: Int) -> Bool {
 }
 
 pub fn Codes.refuse_spares(self) fails BadPack {
+  claim cost.steps() <= 8 * @bytes.size + 1
   claim succeeds == every index in 0..@count { not @is_spare(index) }
   claim if fails reason {
     reason is :spare_code(index)

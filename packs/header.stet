@@ -2,7 +2,7 @@
 
 must not panic
 
-import leb128
+import leb128 { encoding }
 import ./problems { BadPack }
 
 pub table PackKind | byte: u8 {
@@ -25,6 +25,8 @@ pub fn skip_kind(bytes: [u8], kind: PackKind) -> [u8] fails BadPack {
 }
 
 pub fn write_number(number: Size) -> List<u8> {
+  claim result == encoding(number)
+
   var bytes = List<u8>()
   leb128.put(edit bytes, u64(number))
   bytes
@@ -33,6 +35,14 @@ pub fn write_number(number: Size) -> List<u8> {
 // Returns a number of up to 2^56, and the bytes after it. It takes one that's written in more bytes
 // than it needs, so the caller has to compare the header with the one that it would write.
 pub fn read_number(bytes: [u8]) -> (Size, [u8]) fails BadPack {
+  claim every number: Size {
+    if bytes.starts_with(encoding(number)) {
+      succeeds and result.0 == number and result.1 == bytes[encoding(number).size..]
+    }
+  } by {
+    if bytes.starts_with(encoding(number)) { leb128.reads_back(bytes, u64(number)) }
+  }
+
   var end = 0
   number = leb128.read(bytes, edit end) else {
     fail if bytes.size < leb128.max_size { :too_few_bytes } else { :bad_header }

@@ -2,20 +2,29 @@
 
 must only panic explicitly
 
+import leb128 { encoding }
 import ../codecs/budget { bits_for }
 import ../codecs/problems { BadItem, BadSetup }
 import ../codecs/proportion { ProportionCodec }
 import ../grids/counting { Parts }
-import ./codes { Codes, encode_all, write_codes }
+import ../grids/simplex { same_code_same_shares }
+import ./codes { Codes, code_in, encode_all, is_filled_out, same_codes_same_bytes, write_codes }
 import ./header { PackKind, read_number, skip_kind, write_number }
 import ./problems as pack_problems { BadIndex, BadPack }
 import ./tolerance { smallest_codec }
 
 // An opened pack. It keeps a copy of the bytes, and decodes an item when that's asked for.
 pub type ProportionPack { codec: ProportionCodec, codes: Codes }
+  claim @codes.code_count == @codec.code_count()
 
 // Returns the bytes of a pack, in which each list has the code that `encode` gives it.
 pub fn ProportionPack.write(codec: ProportionCodec, lists: [List<F64>]) -> List<u8> fails BadItem {
+  claim succeeds == every weights in lists { codec.accepts(weights) }
+  claim if succeeds { is_pack_of(result, codec, lists) }
+  claim if fails BadItem { index, .. } {
+    index == lists.find_where(weights => not codec.accepts(weights))
+  }
+
   codes = encode_all(lists, weights => codec.encode(weights))
   header_of(codec, codes.size) + write_codes(codes, codec.bits())
 }
@@ -38,6 +47,9 @@ pub fn ProportionPack.write_within(parts: Int, lists: [List<F64>], fraction: F64
 
 // Opens bytes that `write` could have written, and refuses any others.
 pub fn ProportionPack.open(bytes: [u8]) -> ProportionPack fails BadPack {
+  claim never panics
+  claim terminates
+
   pack = ProportionPack.open_lossy(bytes)
   pack.codes.refuse_spares()
   pack
@@ -45,6 +57,18 @@ pub fn ProportionPack.open(bytes: [u8]) -> ProportionPack fails BadPack {
 
 // The same as `open`, but a spare code wraps around to one that's in use.
 pub fn ProportionPack.open_lossy(bytes: [u8]) -> ProportionPack fails BadPack {
+  claim never panics
+  claim terminates
+  claim if succeeds {
+    bytes == header_for(result.codec, result.count()) + result.codes.bytes
+  }
+
+  claim every codec: ProportionCodec, count: Size {
+    if is_laid_out(bytes, codec, count) {
+      succeeds and is_same(result.codec, codec) and result.count() == count
+    }
+  }
+
   (parts, after_parts) = read_number(skip_kind(bytes, :proportions))
   (total, after_total) = read_number(after_parts)
   (count, _) = read_number(after_total)
@@ -65,16 +89,87 @@ pub fn ProportionPack.code_at(self, index: Int) -> u64 fails BadIndex { @codes.g
 
 // Returns a share for each part. If the bytes came from a stranger, check `codec().parts()` first.
 pub fn ProportionPack.value_at(self, index: Int) -> List<Int> fails BadIndex {
+  claim never panics
+  claim succeeds == (0 <= index < @count())
+
   @codec.decode_lossy(@code_at(index))
 }
 
 // Decodes every item. A few bytes can stand for 2^56 items, or for one with 2^56 parts. So if they
 // came from a stranger, check `count()` and `codec().parts()` first.
 pub fn ProportionPack.values(self) -> List<List<Int>> {
+  claim result.size == @count()
+  claim every index, value in result { value == @value_at(index) }
+
   List.filled_by(@count(), index => @codec.decode_lossy(@codes.written_at(index)))
 }
 
+pub spec fn is_same(a: ProportionCodec, b: ProportionCodec) -> Bool {
+  a.parts() == b.parts() and a.total() == b.total()
+}
+
+pub spec fn header_for(codec: ProportionCodec, count: Int) -> [u8] {
+  require count >= 0
+
+  [u8(3)] + encoding(codec.parts()) + encoding(codec.total()) + encoding(count)
+}
+
+// The bytes have this header, and then room for that many codes, whatever those are.
+pub spec fn is_laid_out(bytes: [u8], codec: ProportionCodec, count: Int) -> Bool {
+  require count >= 0
+
+  header = header_for(codec, count)
+  bytes.starts_with(header) and is_filled_out(bytes[header.size..], count * codec.bits())
+}
+
+pub spec fn is_pack_of(bytes: [u8], codec: ProportionCodec, lists: [List<F64>]) -> Bool {
+  start = header_for(codec, lists.size).size
+  lists.size <= 1 << 56
+    and is_laid_out(bytes, codec, lists.size)
+    and every index, weights in lists {
+      written = code_in(bytes[start..], index, codec.bits())
+      written < codec.code_count() and codec.encode(weights) returns code and written == code
+    }
+}
+
+// What's packed opens with the same codec and count, and each item is what it would be alone.
+pub proof fn lists_survive(bytes: [u8], codec: ProportionCodec, lists: [List<F64>]) {
+  require is_pack_of(bytes, codec, lists)
+
+  claim ProportionPack.open(bytes) succeeds
+
+  spec pack = ProportionPack.open(bytes)
+  claim is_same(pack.codec(), codec) and pack.count() == lists.size
+  claim every index, weights in lists {
+    pack.code_at(index) == codec.encode(weights)
+      and pack.value_at(index) == codec.decode(codec.encode(weights))
+  } by {
+    same_code_same_shares(
+      pack.value_at(index),
+      codec.decode(codec.encode(weights)),
+      codec.total(),
+      codec.parts(),
+    )
+  }
+}
+
+// Bytes that open are the pack of any lists that get their codes.
+pub proof fn bytes_survive(bytes: [u8], again: [u8], lists: [List<F64>]) {
+  require ProportionPack.open(bytes) returns pack
+    and is_pack_of(again, pack.codec(), lists)
+    and pack.count() == lists.size
+    and every index, weights in lists { pack.codec().encode(weights) == pack.code_at(index) }
+
+  claim again == bytes
+
+  spec opened = ProportionPack.open(bytes)
+  spec body = again[header_for(opened.codec, opened.count()).size..]
+  same_codes_same_bytes(body, opened.codes.bytes, opened.count(), opened.codec.bits())
+}
+
 fn header_of(codec: ProportionCodec, count: Size) -> List<u8> {
+  claim result == header_for(codec, count)
+
   [PackKind.proportions.byte]
     + write_number(codec.parts())
     + write_number(codec.total())

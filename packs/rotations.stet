@@ -2,19 +2,27 @@
 
 must only panic explicitly
 
+import leb128 { encoding }
 import extra/space { Quat }
 import ../codecs/problems { BadItem, BadSetup }
-import ../codecs/rotation { RotationCodec }
-import ./codes { Codes, encode_all, write_codes }
+import ../codecs/rotation { RotationCodec, bits_rebuild_the_codec, is_rotation }
+import ./codes { Codes, code_in, encode_all, is_filled_out, same_codes_same_bytes, write_codes }
 import ./header { PackKind, read_number, skip_kind, write_number }
 import ./problems as pack_problems { BadIndex, BadPack }
 import ./tolerance { smallest_codec }
 
 // An opened pack. It keeps a copy of the bytes, and decodes an item when that's asked for.
 pub type RotationPack { codec: RotationCodec, codes: Codes }
+  claim @codes.code_count == @codec.code_count()
 
 // Returns the bytes of a pack, in which each rotation has the code that `encode` gives it.
 pub fn RotationPack.write(codec: RotationCodec, rotations: [Quat<F64>]) -> List<u8> fails BadItem {
+  claim succeeds == every rotation in rotations { is_rotation(rotation) }
+  claim if succeeds { is_pack_of(result, codec, rotations) }
+  claim if fails BadItem { index, .. } {
+    index == rotations.find_where(rotation => not is_rotation(rotation))
+  }
+
   codes = encode_all(rotations, rotation => codec.encode(rotation))
   header_of(codec, codes.size) + write_codes(codes, codec.bits())
 }
@@ -28,6 +36,9 @@ pub fn RotationPack.write_within(rotations: [Quat<F64>], radians: F64) -> List<u
 
 // Opens bytes that `write` could have written, and refuses any others.
 pub fn RotationPack.open(bytes: [u8]) -> RotationPack fails BadPack {
+  claim never panics
+  claim terminates
+
   pack = RotationPack.open_lossy(bytes)
   pack.codes.refuse_spares()
   pack
@@ -35,6 +46,20 @@ pub fn RotationPack.open(bytes: [u8]) -> RotationPack fails BadPack {
 
 // The same as `open`, but a spare code wraps around to one that's in use.
 pub fn RotationPack.open_lossy(bytes: [u8]) -> RotationPack fails BadPack {
+  claim never panics
+  claim terminates
+  claim if succeeds {
+    bytes == header_for(result.codec, result.count()) + result.codes.bytes
+  }
+
+  claim every codec: RotationCodec, count: Size {
+    if is_laid_out(bytes, codec, count) {
+      succeeds and result.codec == codec and result.count() == count
+    }
+  } by {
+    bits_rebuild_the_codec(codec)
+  }
+
   (width, rest) = read_number(skip_kind(bytes, :rotations))
   (count, _) = read_number(rest)
   codec = RotationCodec.with_bits(width) catch _ { fail :bad_header }
@@ -51,14 +76,71 @@ pub fn RotationPack.count(self) -> Size { @codes.count }
 pub fn RotationPack.code_at(self, index: Int) -> u64 fails BadIndex { @codes.get(index) }
 
 pub fn RotationPack.value_at(self, index: Int) -> Quat<F64> fails BadIndex {
+  claim never panics
+  claim succeeds == (0 <= index < @count())
+
   @codec.decode_lossy(@code_at(index))
 }
 
 // Decodes every item. If the bytes came from a stranger, check `count()` first.
 pub fn RotationPack.values(self) -> List<Quat<F64>> {
+  claim result.size == @count()
+  claim every index, value in result { identical(value, @value_at(index)) }
+
   List.filled_by(@count(), index => @codec.decode_lossy(@codes.written_at(index)))
 }
 
+pub spec fn header_for(codec: RotationCodec, count: Int) -> [u8] {
+  require count >= 0
+
+  [u8(2)] + encoding(codec.bits()) + encoding(count)
+}
+
+// The bytes have this header, and then room for that many codes, whatever those are.
+pub spec fn is_laid_out(bytes: [u8], codec: RotationCodec, count: Int) -> Bool {
+  require count >= 0
+
+  header = header_for(codec, count)
+  bytes.starts_with(header) and is_filled_out(bytes[header.size..], count * codec.bits())
+}
+
+pub spec fn is_pack_of(bytes: [u8], codec: RotationCodec, rotations: [Quat<F64>]) -> Bool {
+  start = header_for(codec, rotations.size).size
+  is_laid_out(bytes, codec, rotations.size) and every index, rotation in rotations {
+    codec.encode(rotation) returns code and code_in(bytes[start..], index, codec.bits()) == code
+  }
+}
+
+// What's packed opens with the same codec and count, and each item is what it would be alone.
+pub proof fn rotations_survive(bytes: [u8], codec: RotationCodec, rotations: [Quat<F64>]) {
+  require is_pack_of(bytes, codec, rotations)
+
+  claim RotationPack.open(bytes) succeeds
+
+  spec pack = RotationPack.open(bytes)
+  claim pack.codec() == codec and pack.count() == rotations.size
+  claim every index, rotation in rotations {
+    pack.code_at(index) == codec.encode(rotation)
+      and identical(pack.value_at(index), codec.decode(codec.encode(rotation)))
+  }
+}
+
+// Bytes that open are the pack of any rotations that get their codes.
+pub proof fn bytes_survive(bytes: [u8], again: [u8], rotations: [Quat<F64>]) {
+  require RotationPack.open(bytes) returns pack
+    and is_pack_of(again, pack.codec(), rotations)
+    and pack.count() == rotations.size
+    and every index, rotation in rotations { pack.codec().encode(rotation) == pack.code_at(index) }
+
+  claim again == bytes
+
+  spec opened = RotationPack.open(bytes)
+  spec body = again[header_for(opened.codec, opened.count()).size..]
+  same_codes_same_bytes(body, opened.codes.bytes, opened.count(), opened.codec.bits())
+}
+
 fn header_of(codec: RotationCodec, count: Size) -> List<u8> {
+  claim result == header_for(codec, count)
+
   [PackKind.rotations.byte] + write_number(codec.bits()) + write_number(count)
 }

@@ -89,3 +89,23 @@ proof fn zero_bits_make_zero(bytes: [u8], start: Int, width: Int) {
 
   if width > 0 { zero_bits_make_zero(bytes, start + 1, width - 1) }
 }
+
+proof fn same_number_same_bits(a: [u8], b: [u8], start: Int, width: Int) {
+  require number_at(a, start, width) == number_at(b, start, width)
+  decreases max(width, 0)
+  claim every bit in start..start + width { bit_at(a, bit) == bit_at(b, bit) }
+
+  if width > 0 { same_number_same_bits(a, b, start + 1, width - 1) }
+}
+
+proof fn same_codes_same_bits(a: [u8], b: [u8], count: Size, width: Bits) {
+  require every index in 0..count { code_in(a, index, width) == code_in(b, index, width) }
+  decreases count
+  claim every bit in 0..count * width { bit_at(a, bit) == bit_at(b, bit) }
+
+  if count > 0 {
+    same_codes_same_bits(a, b, count - 1, width)
+    prove code_in(a, count - 1, width) == code_in(b, count - 1, width)
+    same_number_same_bits(a, b, (count - 1) * width, width)
+  }
+}
