@@ -4,12 +4,13 @@ must only panic explicitly
 
 import leb128 { encoding }
 import vectors { Vec3 }
+import ../codecs/budget { Bits }
 import ../codecs/direction { DirectionCodec, bits_rebuild_the_codec, is_direction }
 import ../codecs/problems { BadItem, BadSetup }
 import ./codes { Codes, code_in, encode_all, is_filled_out, same_codes_same_bytes, write_codes }
 import ./header { PackKind, read_number, skip_kind, write_number }
 import ./problems as pack_problems { BadIndex, BadPack }
-import ./tolerance { smallest_codec }
+import ./tolerance { is_within, smallest_budget, worst_within }
 
 // An opened pack. It keeps a copy of the bytes, and decodes an item when that's asked for.
 pub type DirectionPack { codec: DirectionCodec, codes: Codes }
@@ -31,8 +32,17 @@ pub fn DirectionPack.write(codec: DirectionCodec, directions: [Vec3<F64>]) -> Li
 // Packs with the smallest budget at which a report on these directions is within an angle.
 pub fn DirectionPack.write_within(directions: [Vec3<F64>], radians: F64) -> List<u8>
     fails BadItem | BadSetup {
-  codec = smallest_codec(directions, radians, 3, DirectionCodec.with_bits, DirectionCodec.error)
-  DirectionPack.write(codec, directions)
+  claim succeeds == any bits in 3..=64 { keeps_tolerance(bits, directions, radians) }
+  claim if succeeds {
+    any bits in 3..=64 {
+      is_pack_of(result, DirectionCodec.with_bits(bits), directions)
+        and keeps_tolerance(bits, directions, radians)
+        and every fewer in 3..bits { not keeps_tolerance(fewer, directions, radians) }
+    }
+  }
+
+  bits = smallest_budget(3, radians, (budget, limit) => worst_at(budget, directions, limit))
+  DirectionPack.write(DirectionCodec.with_bits(bits), directions)
 }
 
 // Opens bytes that `write` could have written, and refuses any others.
@@ -112,6 +122,11 @@ pub spec fn is_pack_of(bytes: [u8], codec: DirectionCodec, directions: [Vec3<F64
   }
 }
 
+pub spec fn keeps_tolerance(bits: Int, directions: [Vec3<F64>], radians: F64) -> Bool {
+  DirectionCodec.with_bits(bits) returns codec
+    and is_within(directions, radians, direction => codec.error(direction))
+}
+
 // What's packed opens with the same codec and count, and each item is what it would be alone.
 pub proof fn directions_survive(bytes: [u8], codec: DirectionCodec, directions: [Vec3<F64>]) {
   require is_pack_of(bytes, codec, directions)
@@ -140,6 +155,16 @@ pub proof fn bytes_survive(bytes: [u8], again: [u8], directions: [Vec3<F64>]) {
   spec opened = DirectionPack.open(bytes)
   spec body = again[header_for(opened.codec, opened.count()).size..]
   same_codes_same_bytes(body, opened.codes.bytes, opened.count(), opened.codec.bits())
+}
+
+fn worst_at(bits: Bits, directions: [Vec3<F64>], limit: F64) -> F64? fails BadItem | BadSetup {
+  claim (succeeds and result is not none) == keeps_tolerance(bits, directions, limit)
+  claim if fails and bits >= 3 {
+    any direction in directions { not is_direction(direction) }
+  }
+
+  codec = DirectionCodec.with_bits(bits)
+  worst_within(directions, limit, direction => codec.error(direction))
 }
 
 fn header_of(codec: DirectionCodec, count: Size) -> List<u8> {

@@ -3,15 +3,16 @@
 must only panic explicitly
 
 import leb128 { encoding }
-import ../codecs/budget { bits_for }
+import ../codecs/budget { Bits, bits_for }
 import ../codecs/problems { BadItem, BadSetup }
 import ../codecs/proportion { ProportionCodec }
+import ../codecs/scaling { are_weights }
 import ../grids/counting { Parts }
 import ../grids/simplex { same_code_same_shares }
 import ./codes { Codes, code_in, encode_all, is_filled_out, same_codes_same_bytes, write_codes }
 import ./header { PackKind, read_number, skip_kind, write_number }
 import ./problems as pack_problems { BadIndex, BadPack }
-import ./tolerance { smallest_codec }
+import ./tolerance { is_within, smallest_budget, worst_within }
 
 // An opened pack. It keeps a copy of the bytes, and decodes an item when that's asked for.
 pub type ProportionPack { codec: ProportionCodec, codes: Codes }
@@ -33,16 +34,20 @@ pub fn ProportionPack.write(codec: ProportionCodec, lists: [List<F64>]) -> List<
 // whole.
 pub fn ProportionPack.write_within(parts: Int, lists: [List<F64>], fraction: F64) -> List<u8>
     fails BadItem | BadSetup {
-  part_count = Parts.of(parts) else fail BadSetup.bad_part_count
-  codec = smallest_codec(
-    lists,
-    fraction,
-    bits_for(u64(part_count)),
-    bits => ProportionCodec.with_bits(parts, bits),
-    (candidate, weights) => candidate.error(weights),
-  )
+  claim succeeds == any bits in 0..=64 { keeps_tolerance(parts, bits, lists, fraction) }
+  claim if succeeds {
+    any bits in 0..=64 {
+      keeps_tolerance(parts, bits, lists, fraction)
+        and is_pack_of(result, ProportionCodec.with_bits(parts, bits), lists)
+        and every fewer in 0..bits { not keeps_tolerance(parts, fewer, lists, fraction) }
+    }
+  }
 
-  ProportionPack.write(codec, lists)
+  part_count = Parts.of(parts) else fail BadSetup.bad_part_count
+  fewest_bits = bits_for(u64(part_count))
+  bits =
+    smallest_budget(fewest_bits, fraction, (budget, limit) => worst_at(parts, budget, lists, limit))
+  ProportionPack.write(ProportionCodec.with_bits(parts, bits), lists)
 }
 
 // Opens bytes that `write` could have written, and refuses any others.
@@ -132,6 +137,19 @@ pub spec fn is_pack_of(bytes: [u8], codec: ProportionCodec, lists: [List<F64>]) 
     }
 }
 
+pub spec fn are_all_weights(parts: Int, lists: [List<F64>]) -> Bool {
+  every weights in lists { weights.size == parts and are_weights(weights) }
+}
+
+pub spec fn keeps_tolerance(parts: Int, bits: Int, lists: [List<F64>], fraction: F64) -> Bool {
+  1 <= parts <= 1 << 56
+    and 0 <= bits <= 64
+    and parts <= 1 << bits
+    and are_all_weights(parts, lists)
+    and ProportionCodec.with_bits(parts, bits) returns codec
+    and is_within(lists, fraction, weights => codec.error(weights))
+}
+
 // What's packed opens with the same codec and count, and each item is what it would be alone.
 pub proof fn lists_survive(bytes: [u8], codec: ProportionCodec, lists: [List<F64>]) {
   require is_pack_of(bytes, codec, lists)
@@ -165,6 +183,15 @@ pub proof fn bytes_survive(bytes: [u8], again: [u8], lists: [List<F64>]) {
   spec opened = ProportionPack.open(bytes)
   spec body = again[header_for(opened.codec, opened.count()).size..]
   same_codes_same_bytes(body, opened.codes.bytes, opened.count(), opened.codec.bits())
+}
+
+fn worst_at(parts: Int, bits: Bits, lists: [List<F64>], limit: F64) -> F64?
+    fails BadItem | BadSetup {
+  claim (succeeds and result is not none) == keeps_tolerance(parts, bits, lists, limit)
+  claim if fails and 1 <= parts <= min(1 << bits, 1 << 56) { not are_all_weights(parts, lists) }
+
+  codec = ProportionCodec.with_bits(parts, bits)
+  worst_within(lists, limit, weights => codec.error(weights))
 }
 
 fn header_of(codec: ProportionCodec, count: Size) -> List<u8> {

@@ -4,12 +4,13 @@ must only panic explicitly
 
 import leb128 { encoding }
 import extra/space { Quat }
+import ../codecs/budget { Bits }
 import ../codecs/problems { BadItem, BadSetup }
 import ../codecs/rotation { RotationCodec, bits_rebuild_the_codec, is_rotation }
 import ./codes { Codes, code_in, encode_all, is_filled_out, same_codes_same_bytes, write_codes }
 import ./header { PackKind, read_number, skip_kind, write_number }
 import ./problems as pack_problems { BadIndex, BadPack }
-import ./tolerance { smallest_codec }
+import ./tolerance { is_within, smallest_budget, worst_within }
 
 // An opened pack. It keeps a copy of the bytes, and decodes an item when that's asked for.
 pub type RotationPack { codec: RotationCodec, codes: Codes }
@@ -30,8 +31,17 @@ pub fn RotationPack.write(codec: RotationCodec, rotations: [Quat<F64>]) -> List<
 // Packs with the smallest budget at which a report on these rotations is within an angle.
 pub fn RotationPack.write_within(rotations: [Quat<F64>], radians: F64) -> List<u8>
     fails BadItem | BadSetup {
-  codec = smallest_codec(rotations, radians, 6, RotationCodec.with_bits, RotationCodec.error)
-  RotationPack.write(codec, rotations)
+  claim succeeds == any bits in 6..=64 { keeps_tolerance(bits, rotations, radians) }
+  claim if succeeds {
+    any bits in 6..=64 {
+      is_pack_of(result, RotationCodec.with_bits(bits), rotations)
+        and keeps_tolerance(bits, rotations, radians)
+        and every fewer in 6..bits { not keeps_tolerance(fewer, rotations, radians) }
+    }
+  }
+
+  bits = smallest_budget(6, radians, (budget, limit) => worst_at(budget, rotations, limit))
+  RotationPack.write(RotationCodec.with_bits(bits), rotations)
 }
 
 // Opens bytes that `write` could have written, and refuses any others.
@@ -111,6 +121,11 @@ pub spec fn is_pack_of(bytes: [u8], codec: RotationCodec, rotations: [Quat<F64>]
   }
 }
 
+pub spec fn keeps_tolerance(bits: Int, rotations: [Quat<F64>], radians: F64) -> Bool {
+  RotationCodec.with_bits(bits) returns codec
+    and is_within(rotations, radians, rotation => codec.error(rotation))
+}
+
 // What's packed opens with the same codec and count, and each item is what it would be alone.
 pub proof fn rotations_survive(bytes: [u8], codec: RotationCodec, rotations: [Quat<F64>]) {
   require is_pack_of(bytes, codec, rotations)
@@ -137,6 +152,16 @@ pub proof fn bytes_survive(bytes: [u8], again: [u8], rotations: [Quat<F64>]) {
   spec opened = RotationPack.open(bytes)
   spec body = again[header_for(opened.codec, opened.count()).size..]
   same_codes_same_bytes(body, opened.codes.bytes, opened.count(), opened.codec.bits())
+}
+
+fn worst_at(bits: Bits, rotations: [Quat<F64>], limit: F64) -> F64? fails BadItem | BadSetup {
+  claim (succeeds and result is not none) == keeps_tolerance(bits, rotations, limit)
+  claim if fails and bits >= 6 {
+    any rotation in rotations { not is_rotation(rotation) }
+  }
+
+  codec = RotationCodec.with_bits(bits)
+  worst_within(rotations, limit, rotation => codec.error(rotation))
 }
 
 fn header_of(codec: RotationCodec, count: Size) -> List<u8> {
