@@ -42,8 +42,6 @@ pub proof fn same_codes_same_bytes(a: [u8], b: [u8], count: Size, width: Bits) {
   same_number_same_bits(a, b, count * width, 8 * a.size - count * width)
   prove every at in 0..a.size { a[at] == b[at] } by {
     low_bits.same_bits_give_same_number(a, 8 * at, b, 8 * at, 8)
-    low_bits.byte_is_number(a, at)
-    low_bits.byte_is_number(b, at)
   }
 }
 
@@ -76,6 +74,7 @@ pub fn write_codes(codes: [u64], width: Bits) -> List<u8> {
 
   var writer = Writer.new()
   for index, code in codes {
+    // The writer holds the earlier codes, and nothing else.
     invariant has_written(writer, codes[..index], width)
 
     spec before = writer
@@ -170,7 +169,6 @@ inline fn field_at(bytes: [u8], position: Int, width: Bits) -> u64 {
 
   if width <= 32 { return short_field_at(bytes, position, width) }
   proof low_bits.number_splits(bytes, position, 32, width - 32)
-  proof pow2_is_shift(32)
   short_field_at(bytes, position, 32) + (1 << 32) * short_field_at(bytes, position + 32, width - 32)
 }
 

@@ -39,8 +39,6 @@ pub fn read_number(bytes: [u8]) -> (Size, [u8]) fails BadPack {
     if bytes.starts_with(encoding(number)) {
       succeeds and result.0 == number and result.1 == bytes[encoding(number).size..]
     }
-  } by {
-    if bytes.starts_with(encoding(number)) { leb128.reads_back(bytes, u64(number)) }
   }
 
   var end = 0

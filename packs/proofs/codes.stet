@@ -10,18 +10,6 @@ spec fn has_written(writer: Writer, codes: [u64], width: Int) -> Bool {
 proof fn number_stays(before: Writer, after: Writer, start: Int, width: Int) {
   require after.extends(before), 0 <= start, start + width <= before.position()
   claim after.number_at(start, width) == before.number_at(start, width)
-
-  low_bits.matching_bits_give_same_number(
-    after.out,
-    after.out.size,
-    after.buffer,
-    before.out,
-    before.out.size,
-    before.buffer,
-    before.position(),
-    start,
-    width,
-  )
 }
 
 proof fn written_number_splits(writer: Writer, start: Int, low: Int, high: Int) {
@@ -38,10 +26,6 @@ proof fn halves_make_the_code(code: u64, width: Bits) {
 
   spec (low, high) = (pow2(min(width, 32)), pow2(max(width - 32, 0)))
   claim code % (1 << 32) % low + low * (code / (1 << 32) % high) == code
-
-  pow2_is_shift(min(width, 32))
-  pow2_is_shift(max(width - 32, 0))
-  if width > 32 { shift_of_sum(32, width - 32) }
 }
 
 proof fn one_more_is_written(before: Writer, after: Writer, codes: [u64], width: Bits) {
@@ -63,7 +47,6 @@ proof fn filling_keeps_codes(before: Writer, after: Writer, codes: [u64], width:
   claim holds_codes(after.out, codes, width)
 
   prove every index, code in codes { code_in(after.out, index, width) == code } by {
-    prove index * width + width <= before.position()
     low_bits.written_number_reads_back(
       after.out,
       before.out,
@@ -75,10 +58,6 @@ proof fn filling_keeps_codes(before: Writer, after: Writer, codes: [u64], width:
   }
 
   spec used = before.position()
-  prove every bit in used..8 * after.out.size { bit_at(after.out, bit) == 0 } by {
-    low_bits.unwritten_bit_is_zero(before.out, before.out.size, before.buffer, before.pending, bit)
-  }
-
   zero_bits_make_zero(after.out, used, 8 * after.out.size - used)
 }
 
@@ -105,7 +84,6 @@ proof fn same_codes_same_bits(a: [u8], b: [u8], count: Size, width: Bits) {
 
   if count > 0 {
     same_codes_same_bits(a, b, count - 1, width)
-    prove code_in(a, count - 1, width) == code_in(b, count - 1, width)
     same_number_same_bits(a, b, (count - 1) * width, width)
   }
 }
