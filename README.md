@@ -2,7 +2,8 @@
 
 Packs unit directions, rotations and lists of proportions into integer codes of up to 64 bits. You
 name a budget or a tolerance, and what you decode is always valid: a unit vector, a unit quaternion,
-or whole shares that add up exactly.
+or whole shares that add up exactly. A whole list can go into a [pack](#packs), which is bytes that
+say how to read them.
 
 Add it to a Stet program with `stet add DIR local/packed_units`, where DIR is this folder.
 
@@ -50,8 +51,8 @@ An error is an angle in radians: between two directions, or of the turn between 
 proportions, it's how far off the worst part is, as a fraction of the whole.
 
 `encode` refuses a value that is all zeros or isn't finite, and proportions that are negative or of
-the wrong length. A code doesn't say which codec wrote it, so keep `bits()` with your data, or for
-proportions `parts()` and `total()`.
+the wrong length. A code doesn't say which codec wrote it, so use a pack, or keep `bits()` with your
+data, or for proportions `parts()` and `total()`.
 
 | Bits | A direction is within | A rotation is within | Four parts share a total of |
 |-:|-:|-:|-:|
@@ -65,10 +66,87 @@ On one core, encoding a direction or a rotation takes under 50 ns, and decoding 
 proportions in 32 bits take about 100 ns each way. bench/main.stet measures that. Make a codec once
 and reuse it, since one for proportions may build a table.
 
+## Packs
+
+```stet
+import vectors { vec3 }
+import local/packed_units { DirectionPack }
+
+fn main() {
+  normals = [vec3(1.0, 0.0, 0.0), vec3(0.0, 1.0, 0.0), vec3(0.0, 0.0, -1.0)]
+  bytes = DirectionPack.write_within(normals, F64(0.5).to_radians())
+
+  pack = DirectionPack.open(bytes)
+  Console.print("{pack.count()} normals of {pack.codec().bits()} bits")  // 3 normals of 3 bits
+  Console.print("{pack.value_at(2).z}")  // -1
+}
+```
+
+`DirectionPack`, `RotationPack` and `ProportionPack` all have these.
+
+| Call | What it gives |
+|-|-|
+| `write(codec, values)` | The bytes. Each item gets the code that `encode` gives it. |
+| `write_within(values, error)` | The bytes, with the smallest budget whose `report` on these values is within that. For proportions, the number of parts comes first. |
+| `open(bytes)` | An opened pack, which keeps a copy of the bytes. |
+| `open_lossy(bytes)` | The same, but a spare code wraps around, as in `decode_lossy`. |
+| `codec()`, `count()` | The codec, and the number of items. |
+| `code_at(index)`, `value_at(index)` | One item, without decoding the others. An index outside the list is a `BadIndex`. |
+| `values()` | Every item. Proportions come back as whole shares. |
+
+`PackKind.of_bytes(bytes)` says which kind to open them as: `directions`, `rotations` or
+`proportions`.
+
+Writing fails with a `BadItem` for the first item that can't be packed. If the items are good but no
+budget will do, `write_within` fails with `BadSetup.tolerance_too_fine`, which holds the smallest
+worst error that any budget reaches on them. A larger budget can be worse for a given list, so it
+tries each in turn, and leaves one at the first item that misses. That's usually a few passes over
+the list, and at most two for each budget.
+
+Opening fails with a `BadPack`. If several of these apply, it may give any one.
+
+| Case | When |
+|-|-|
+| `wrong_kind(kind)`, `unknown_kind(byte)` | The first byte names another kind, or none. |
+| `bad_header` | No codec has that width, or those parts and that total. Or the count is over 2^56, or a number takes more bytes than it needs. |
+| `too_few_bytes`, `too_many_bytes` | The bytes end before the pack does, or go on after it. |
+| `filling_not_zero` | A bit after the last code is set. |
+| `spare_code(index)` | This is the first item whose code isn't in use. Only `open` refuses it. |
+
+**There's no checksum.** Damage that leaves a valid pack goes unseen, and gives wrong values.
+
+**If the bytes come from a stranger, check `count()` and `codec().parts()` before you read values.**
+Opening is safe: beyond making the codec, its time and memory are in proportion to the bytes. But a
+dozen bytes of proportions can stand for 2^56 items, and nineteen for one item with 2^56 parts, and
+reading those runs out of memory.
+
+Writing a pack, or opening it and reading every value, takes 5 to 10 ns an item more than encoding
+or decoding the items one by one.
+
+### The bytes
+
+This is a saved format, and won't change.
+
+1. One byte for the kind: 1 for directions, 2 for rotations, 3 for proportions.
+2. For directions and rotations, the codec's width. That's its `bits()`, and not the budget that it
+   was made with. For proportions, the number of parts and then the total. Their width isn't
+   written: it's the fewest bits that hold C(total + parts - 1, parts - 1) codes, so 0 for one part.
+3. The count of items, from 0 to 2^56.
+4. The items' codes in order, each in exactly the width, with no gaps. A code's lowest bit comes
+   first, and each byte is filled from its lowest bit. Zero bits fill out the last byte.
+
+Each number in 2 and 3 is written seven bits to a byte, lowest first, in as few bytes as possible,
+with the top bit set on all but its last byte. So 3 is `03`, and 200 is `C8 01`.
+
+The three normals above are `01 03 03 5A 00`: directions, a width of 3, and a count of 3. Their
+codes are 2, 3 and 1, which with the lowest bit first are 010, 110 and 100. The first eight of those
+bits, from the lowest, make `5A`, and the ninth is filled out to `00`. The top of
+grids/octahedron.stet, hypercube.stet and simplex.stet says how each kind's codes are numbered.
+
 ## How it works
 
 Each kind of value has a grid of whole points, numbered with no gaps or repeats (grids/). A codec
-finds the nearest point, and scales it back (codecs/).
+finds the nearest point, and scales it back (codecs/). Lists of codes become bytes in packs/.
 
 - A **direction** is scaled onto an octahedron, whose faces fold into squares. The encoder tests the
   four corners of the cell that it lands in.
@@ -104,6 +182,17 @@ finds the nearest point, and scales it back (codecs/).
   same shares.
 - No item has a larger `error` than a `report`'s worst, and it names the first item with that error.
   It fails only if an item can't be packed, and then names the first of those.
+- `write` gives the bytes that are described above. It fails only if an item can't be packed, and
+  then names the first of those.
+- What `write` gives opens with the same codec and count, and each item's code and value are what
+  `encode` and `decode` give it alone. `values()` agrees with `value_at`, which refuses only an
+  index outside the list.
+- No bytes make `open` or `open_lossy` panic or loop forever. Checking and copying the codes takes a
+  number of steps in proportion to their bytes.
+- Bytes that `open` takes are exactly what `write` gives for any values that get their codes. That
+  their own `values()` get those codes is only tested.
+- `write_within` succeeds whenever some budget leaves no item with an `error` above the tolerance,
+  and packs with the smallest such budget. Otherwise it fails.
 
 ## What's only tested
 
@@ -120,5 +209,9 @@ finds the nearest point, and scales it back (codecs/).
   couldn't rank. An angle is right to within 1e-14. A fraction is the nearest float, though below
   1e-307 it can be the next one.
 - `decode_lossy` agrees with `decode` on the codes that are in use.
-- A refusal gives the right reason, and a refused tolerance gives the finest one on offer.
+- A refusal gives the right reason, as does a pack's, and a refused tolerance gives the finest one
+  on offer.
 - A codec of any size is made or refused quickly.
+- `open_lossy` wraps spare codes as `decode_lossy` does, and refuses all else that `open` does.
+- `write_within` agrees with a `report` at every budget, and refuses a bad item before a bad
+  tolerance.
