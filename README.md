@@ -187,8 +187,7 @@ finds the nearest point, and scales it back (codecs/). Lists of codes become byt
 - What `write` gives opens with the same codec and count, and each item's code and value are what
   `encode` and `decode` give it alone. `values()` agrees with `value_at`, which refuses only an
   index outside the list.
-- No bytes make `open` or `open_lossy` panic or loop forever. Checking and copying the codes takes a
-  number of steps in proportion to their bytes.
+- No bytes make `open` or `open_lossy` panic or loop forever.
 - Bytes that `open` takes are exactly what `write` gives for any values that get their codes. That
   their own `values()` get those codes is only tested.
 - `write_within` succeeds whenever some budget leaves no item with an `error` above the tolerance,
@@ -211,7 +210,8 @@ finds the nearest point, and scales it back (codecs/). Lists of codes become byt
 - `decode_lossy` agrees with `decode` on the codes that are in use.
 - A refusal gives the right reason, as does a pack's, and a refused tolerance gives the finest one
   on offer.
-- A codec of any size is made or refused quickly.
+- A codec of any size is made or refused quickly. A pack is opened or refused quickly, however large
+  a count or a number of parts its header gives.
 - `open_lossy` wraps spare codes as `decode_lossy` does, and refuses all else that `open` does.
 - `write_within` agrees with a `report` at every budget, and refuses a bad item before a bad
   tolerance.

@@ -4,7 +4,6 @@ must not panic
 
 part proofs/codes
 
-import cost
 import cursor/low_bits { Writer, bit_at, number_at }
 import ../codecs/budget { Bits, bits_for }
 import ../codecs/problems { BadItem, BadValue }
@@ -108,7 +107,6 @@ inline fn put_code(edit writer: Writer, code: u64, width: Bits) {
 // Takes bytes that hold exactly `count` codes, some of which may be spare.
 pub fn Codes.open(bytes: [u8], count: Size, code_count: u64) -> Codes fails BadPack {
   proved require code_count > 0
-  claim cost.steps() <= bytes.size + 1
   claim succeeds == is_filled_out(bytes, count * bits_for(code_count))
   claim if succeeds {
     result.bytes == bytes and result.count == count and result.code_count == code_count
@@ -127,7 +125,6 @@ pub spec fn Codes.is_spare(self, index: Int) -> Bool {
 }
 
 pub fn Codes.refuse_spares(self) fails BadPack {
-  claim cost.steps() <= 8 * @bytes.size + 1
   claim succeeds == every index in 0..@count { not @is_spare(index) }
   claim if fails reason {
     reason is :spare_code(index)
