@@ -1,22 +1,31 @@
 # Notes
 
 ## Open questions
-None.
+- What should a codec that keeps small weights do with a list that has more weights above zero than
+  its total? No sharing keeps them all, so for now the list is refused, to keep rule 11.
+- May a tolerance cost more bits when small weights are kept? The ticket says that only encoding
+  differs, but one part can pay a unit for each of the others, which at the ordinary total would
+  break rule 6. So for now `max_error()` is larger, and `with_tolerance` picks a total to match.
 
 ## Rules that must always hold
 1. What I decode is valid: a direction or a rotation has unit length, and proportions are whole
    shares that add up exactly to the total.
 2. A code never takes more bits than I allowed.
-3. I get the closest of the neighboring codes, so a value that is packed again doesn't drift.
+3. I get the closest of the neighboring codes, so a value that is packed again doesn't drift. If
+   small weights are kept, it's the closest that keeps them, by the sum of squared differences.
 4. A rotation gets the same code whether I write it as q or as -q.
 5. The six axis directions and the identity rotation come back exactly.
 6. If I name a tolerance, no value comes back further off than that.
 7. A report gives the true worst error in my data.
 8. What I pack opens with the same codec and count, and each item is exactly what encoding and
-   decoding it alone gives.
+   decoding it alone gives. But a pack doesn't record that small weights were kept, so it opens with
+   the ordinary codec of the same parts and total.
 9. No bytes crash opening. Any that open, unforgiven, are exactly what packing their values with
    their codec writes.
 10. A list packed to a tolerance comes back within it, and no smaller budget would do.
+11. If I ask to keep small weights, no weight above zero comes back as zero, and no zero comes back
+    as anything else.
+12. If I don't ask, every code is as it was.
 
 ## Other rules
 - The numbering of codes, the grid that each budget gets and the bytes of a pack are a saved format,
@@ -36,6 +45,7 @@ None.
 - `with_tolerance` refuses a tolerance that 64 bits can't keep, and gives the finest that they can.
 - For proportions, `max_error()` adds 4.4e-16 for each part, so that it still holds once shares are
   divided into floats. So `with_tolerance` refuses 0 even for one part.
+- A list is only refused for having too many weights to keep if nothing else is wrong with it.
 - A report names the first of the items that tie for the worst error. With no items, its error is 0
   and it names none. It fails at the first item that can't be packed, and gives its index.
 - A list can have up to 2^56 parts. Making or refusing a codec takes at most a few megabytes and
