@@ -68,6 +68,36 @@ pub fn round_exactly(weights: [Integer], total: Total) -> List<Int> {
   shares
 }
 
+// Turns the closest shares into the closest that give every weight above zero a unit. Each unit
+// comes from the share that's furthest over its exact part, of those that have one to spare.
+pub fn restore_lost_weights(closest: [Int], weights: [Integer], total: Total) -> List<Int> {
+  proved require closest.size == weights.size
+
+  whole = sum_of(weights)
+  var shares = copy closest
+  for at, weight in weights {
+    if shares[at] > 0 or weight.is_zero() { continue }
+    giver = find_giver(shares, weights, whole, total)
+    shares[giver] -= 1
+    shares[at] = 1
+  }
+
+  shares
+}
+
+// In a tie, the later part gives up its unit.
+fn find_giver(shares: [Int], weights: [Integer], whole: Integer, total: Total) -> Size {
+  var giver = shares.find_where(share => share > 1) else panic("some share has a unit to spare")
+  var least = shortfall_of(shares[giver], weights[giver], whole, total)
+  for at in giver + 1..shares.size {
+    if shares[at] <= 1 { continue }
+    short = shortfall_of(shares[at], weights[at], whole, total)
+    if short.compare(least) <= 0 { (giver, least) = (at, short) }
+  }
+
+  giver
+}
+
 // Returns how far off the worst share is, as a fraction of the total. This works in integers,
 // since a gap on a fine grid is smaller than the rounding of a share's own fraction.
 pub fn worst_gap(shares: [Int], weights: [Integer], total: Total) -> F64 {
