@@ -21,7 +21,13 @@ BadSetup is Shown {
 }
 
 // A value that can't be packed. The number in a case is the one that the codec expected.
-pub type BadValue = not_finite | all_zero | negative | wrong_length(Int) | wrong_total(Int)
+pub type BadValue =
+  | not_finite
+  | all_zero
+  | negative
+  | wrong_length(Int)
+  | wrong_total(Int)
+  | too_many_to_keep(Int)
 
 BadValue is Shown {
   fn text(self) -> Text {
@@ -31,6 +37,7 @@ BadValue is Shown {
       :negative => "a proportion is negative"
       :wrong_length(parts) => "the list has to have {parts.with_noun("part", "parts")}"
       :wrong_total(total) => "the shares have to add up to {total}"
+      :too_many_to_keep(most) => "at most {most.with_noun("weight", "weights")} can be above zero"
     }
   }
 }

@@ -11,24 +11,33 @@ import ./budget { Bits, bits_for, check_budget, max_bits }
 import ./problems { BadItem, BadSetup, BadValue, UnusedCode }
 import ./report { Report, is_report_on, measure }
 import ./scaling { are_weights, exact_sizes, exact_weights }
-import ./shares { closest_shares }
+import ./shares { closest_keeping_shares, closest_shares }
 
-pub type ProportionCodec { simplex: Simplex }
+// Pass `keep_small_weights: true` to a constructor, and no weight above zero comes back as zero.
+pub type ProportionCodec { simplex: Simplex, keep_small_weights: Bool }
 
 // Returns the codec for lists of `parts` numbers that has the largest total whose codes fit in
 // `bits`.
-pub fn ProportionCodec.with_bits(parts: Int, bits: Int) -> ProportionCodec fails BadSetup {
+pub fn ProportionCodec.with_bits(
+  parts: Int,
+  bits: Int,
+  keep_small_weights: Bool = false,
+) -> ProportionCodec fails BadSetup {
   claim succeeds == (0 <= bits <= 64 and Parts.of(parts) is some(n) and n <= 1 << bits)
   claim if succeeds { result.parts() == parts and result.bits() <= bits }
   claim if succeeds { is_largest_total(result.total(), parts, bits) }
 
   part_count = Parts.of(parts) else fail :bad_part_count
   check_budget(bits, u64(part_count))  // With a total of 1, there's a code for each part.
-  ProportionCodec.with_total(parts, largest_total(part_count, bits))
+  ProportionCodec.with_total(parts, largest_total(part_count, bits), keep_small_weights)
 }
 
 // Returns the codec whose shares add up to `total`, such as 100 for percentages.
-pub fn ProportionCodec.with_total(parts: Int, total: Int) -> ProportionCodec fails BadSetup {
+pub fn ProportionCodec.with_total(
+  parts: Int,
+  total: Int,
+  keep_small_weights: Bool = false,
+) -> ProportionCodec fails BadSetup {
   claim succeeds
     == (Parts.of(parts) is not none
       and 1 <= total <= max_total
@@ -37,7 +46,8 @@ pub fn ProportionCodec.with_total(parts: Int, total: Int) -> ProportionCodec fai
 
   part_count = Parts.of(parts) else fail :bad_part_count
   whole = Total.of(total) else fail :bad_total
-  ProportionCodec { simplex: Simplex.new(part_count, whole) else fail :too_many_bits }
+  simplex = Simplex.new(part_count, whole) else fail :too_many_bits
+  ProportionCodec { simplex, keep_small_weights }
 }
 
 // Returns the codec with the fewest bits whose `max_error` is within a fraction of the whole, such
@@ -64,8 +74,11 @@ pub fn ProportionCodec.with_tolerance(parts: Int, fraction: F64) -> ProportionCo
 // The length of each list.
 pub fn ProportionCodec.parts(self) -> Size { @simplex.parts }
 
-// What the shares add up to. Passing it to `with_total` gives this codec again.
+// What the shares add up to. Passing it to `with_total` gives a codec that decodes the same way.
 pub fn ProportionCodec.total(self) -> Size { @simplex.total }
+
+// Whether `encode` gives every weight above zero a share of at least 1.
+pub fn ProportionCodec.keeps_small_weights(self) -> Bool { @keep_small_weights }
 
 // The codes run from 0 to one less than this.
 pub fn ProportionCodec.code_count(self) -> u64 { @simplex.code_count }
@@ -77,7 +90,7 @@ pub fn ProportionCodec.bits(self) -> Bits { bits_for(@code_count()) }
 pub fn ProportionCodec.max_error(self) -> F64 { error_bound(@simplex.parts, @simplex.total) }
 
 // Returns the code of the closest shares. Each weight counts as its part of the weights' sum, which
-// needn't be one.
+// needn't be one. If small weights are kept, at most `total()` weights can be above zero.
 pub fn ProportionCodec.encode(self, weights: [F64]) -> u64 fails BadValue {
   claim never panics
   claim succeeds == @accepts(weights)
@@ -90,7 +103,12 @@ pub fn ProportionCodec.encode(self, weights: [F64]) -> u64 fails BadValue {
   }
 
   if weights.size != @parts() { fail :wrong_length(@parts()) }
-  shares = closest_shares(weights, @simplex.total)
+  shares = if @keep_small_weights {
+    closest_keeping_shares(weights, @simplex.total)
+  } else {
+    closest_shares(weights, @simplex.total)
+  }
+
   proof shares_survive(self, shares)
   @simplex.code_of(shares)
 }

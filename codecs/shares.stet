@@ -8,7 +8,7 @@ must only panic explicitly
 part proofs/shares
 
 import ../grids/counting { Total }
-import ../grids/exact_rounding { round_exactly }
+import ../grids/exact_rounding { restore_lost_weights, round_exactly }
 import ../grids/rounding { Weight, favors_earlier, is_closest, round_to_shares, shortfall, sum_of }
 import ./problems { BadValue }
 import ./scaling { Width, are_weights, exact_sizes, exact_weights, is_scaling, whole_weights }
@@ -33,6 +33,14 @@ pub fn closest_shares(weights: [F64], total: Total) -> List<Int> fails BadValue 
   }
 
   round_exactly(exact_weights(weights), total)
+}
+
+// Returns the closest shares of those that give every weight above zero a unit.
+pub fn closest_keeping_shares(weights: [F64], total: Total) -> List<Int> fails BadValue {
+  shares = closest_shares(weights, total)
+  if every at, weight in weights { weight == 0.0 or shares[at] > 0 } { return shares }
+  if weights.count(weight => weight > 0.0) > total { fail :too_many_to_keep(total) }
+  restore_lost_weights(shares, exact_weights(weights), total)
 }
 
 // A float has 53 bits, so a scaled weight that's as long as that has lost none.

@@ -1,0 +1,120 @@
+import big { Integer }
+import packed_units { BadItem, ProportionCodec }
+import random
+
+fn keeping(parts: Int, total: Int) -> ProportionCodec {
+  ProportionCodec.with_total(parts, total, keep_small_weights: true)
+}
+
+fn kept_shares(weights: [F64], total: Int) -> List<Int> {
+  codec = keeping(weights.size, total)
+  codec.decode(codec.encode(weights))
+}
+
+test "a codec only keeps small weights if it's asked to" {
+  expect not ProportionCodec.with_bits(4, 16).keeps_small_weights()
+  expect not ProportionCodec.with_total(4, 71).keeps_small_weights()
+
+  asked = each(false, true)
+  expect ProportionCodec.with_bits(4, 16, keep_small_weights: asked).keeps_small_weights() == asked
+  expect ProportionCodec.with_total(4, 71, keep_small_weights: asked).keeps_small_weights() == asked
+}
+
+test "only encoding differs from the ordinary codec" {
+  ordinary = ProportionCodec.with_bits(4, 16)
+  codec = ProportionCodec.with_bits(4, 16, keep_small_weights: true)
+  weights = [0.7, 0.295, 0.005, 0.0]
+  expect codec.total() == 71 and codec.encode(weights) == 2025
+  expect codec.decode(2025) == [49, 21, 1, 0] and ordinary.decode(2025) == [49, 21, 1, 0]
+  expect ordinary.encode(weights) == 1771 and ordinary.decode(1771) == [50, 21, 0, 0]
+}
+
+test kept_shares {
+  [600.0, 394.0, 3.0, 3.0], 100   => [59, 39, 1, 1]
+  [50.0, 50.0, 1.0], 10           => [5, 4, 1]
+  [1.0, 50.0, 50.0], 10           => [1, 5, 4]
+  [1e308, 5e-324, 0.0, -0.0], 100 => [99, 1, 0, 0]
+
+  // The third part takes more from the first than from the second, so those two don't tie.
+  [6e300, 3e300, 5e-324], 9       => [5, 3, 1]
+}
+
+expect kept_shares([1e308, 5e-324], 1 << 53) == [(1 << 53) - 1, 1]
+
+test "a list that loses no weight gets its ordinary code, and a bad one its ordinary refusal" {
+  codec = ProportionCodec.with_total(3, 100, keep_small_weights: each(false, true))
+  expect codec.encode([1.0, 1.0, 1.0]) == 2244 and codec.decode(2244) == [34, 33, 33]
+  expect codec.encode([98.0, 1.0, 1.0]) == 4
+  expect codec.encode([0.0, 0.0, 0.0]) fails :all_zero
+  expect codec.encode([1.0, -1.0, 1.0]) fails :negative
+  expect codec.encode([1.0, 1.0]) fails :wrong_length(3)
+}
+
+test "a list with more weights than units is refused, unless something else is wrong with it" {
+  codec = keeping(4, 2)
+  expect codec.decode(codec.encode([9.0, -0.0, 0.0, 1e-9])) == [1, 0, 0, 1]
+  expect codec.encode([9.0, 5e-324, 0.0, 1e-9]) fails :too_many_to_keep(2)
+  expect codec.encode([1.0, 1.0, 1.0, -1.0]) fails :negative
+  expect codec.encode([1.0, 1.0, 1.0, each(F64.nan(), F64.infinity())]) fails :not_finite
+  expect codec.encode([1.0, 1.0, 1.0]) fails :wrong_length(4)
+
+  lists: List<List<F64>> = [[1.0, 1.0, 0.0, 0.0], [1.0, 1.0, 1.0, 0.0], [1.0]]
+  expect codec.report(lists) fails BadItem { index: 1, problem: :too_many_to_keep(2) }
+}
+
+test "a report measures the shares that a list really gets" {
+  lists: List<List<F64>> = [[1.0, 0.0, 0.0, 0.0], [1.0, 1.0, 0.0, 0.0], [0.7, 0.295, 0.005, 0.0]]
+  kept = ProportionCodec.with_bits(4, 16, keep_small_weights: true).report(lists)
+  expect (kept.worst_error - 0.009859).abs() < 5e-7 and kept.worst_index == 2
+
+  ordinary = ProportionCodec.with_bits(4, 16).report(lists)
+  expect (ordinary.worst_error - 0.007042).abs() < 5e-7 and ordinary.worst_index == 1
+}
+
+// Small whole numbers often tie, and the far smaller ones get lost, or settle those ties.
+fn uneven_weights(parts: Int, edit rng: random.Rng) -> List<F64> {
+  var weights =
+    List.filled_by(parts, _ => { F64(rng.below(5)).ldexp(-[0, 0, 3, 70, 1074][rng.below(5)]) })
+
+  weights[rng.below(parts)] = F64(1 + rng.below(6))
+  weights
+}
+
+// Tries every sharing, in exact arithmetic. Returns none if none of them keeps the weights.
+fn best_of_all(weights: [F64], total: Int) -> List<Int>? {
+  sizes = weights.map(weight => {
+    (fraction, exponent) = weight.frexp()
+    Integer.from_int(Int(fraction.ldexp(53))).shl(exponent + 1074)
+  })
+
+  ordinary = ProportionCodec.with_total(weights.size, total)
+  var candidates = List
+    .filled_by(Int(ordinary.code_count()), code => ordinary.decode(u64(code)))
+    .filter(shares => every at, weight in weights { (shares[at] > 0) == (weight > 0.0) })
+    .map(shares => (squared_distance(shares, sizes), shares))
+  candidates.sort_with((a, b) => if a.0 == b.0 { a.1 > b.1 } else { a.0.compare(b.0) < 0 })
+  candidates.first().map(best => best.1)
+}
+
+// The sum of squared differences from the exact shares, times the square of the sizes' sum.
+fn squared_distance(shares: [Int], sizes: [Integer]) -> Integer {
+  var whole = Integer.from_int(0), sum = Integer.from_int(0)
+  for size in sizes { whole = whole.add(size) }
+  for at, size in sizes {
+    difference = whole.mul_int(shares[at]).sub(size.mul_int(shares.sum()))
+    sum = sum.add(difference.mul(difference))
+  }
+
+  sum
+}
+
+test "a list gets the best of all the sharings that keep its weights" (seed: u32) {
+  var rng = random.new(seed)
+  (weights, total) = (uneven_weights(each(1..=5), edit rng), 1 + rng.below(10))
+  if best_of_all(weights, total) is some(best) {
+    expect kept_shares(weights, total) == best
+    expect kept_shares(best.map(share => F64(share)), total) == best
+  } else {
+    expect kept_shares(weights, total) fails :too_many_to_keep(most) and most == total
+  }
+}
