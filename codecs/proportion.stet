@@ -51,8 +51,12 @@ pub fn ProportionCodec.with_total(
 }
 
 // Returns the codec with the fewest bits whose `max_error` is within a fraction of the whole, such
-// as 0.01 for one percentage point.
-pub fn ProportionCodec.with_tolerance(parts: Int, fraction: F64) -> ProportionCodec fails BadSetup {
+// as 0.01 for one percentage point. Keeping small weights usually takes more bits.
+pub fn ProportionCodec.with_tolerance(
+  parts: Int,
+  fraction: F64,
+  keep_small_weights: Bool = false,
+) -> ProportionCodec fails BadSetup {
   claim if succeeds { result.parts() == parts and result.max_error() <= fraction }
   claim every bits in 0..=max_bits {
     if ProportionCodec.with_bits(parts, bits) returns codec and codec.max_error() <= fraction {
@@ -63,12 +67,13 @@ pub fn ProportionCodec.with_tolerance(parts: Int, fraction: F64) -> ProportionCo
   part_count = Parts.of(parts) else fail :bad_part_count
   for bits in bits_for(u64(part_count))..=max_bits {
     total = largest_total(part_count, bits)
-    if error_bound(part_count, total) <= fraction {
-      return ProportionCodec.with_total(parts, total)
+    if error_bound(part_count, total, keep_small_weights) <= fraction {
+      return ProportionCodec.with_total(parts, total, keep_small_weights)
     }
   }
 
-  fail :tolerance_too_fine(error_bound(part_count, largest_total(part_count, max_bits)))
+  finest = error_bound(part_count, largest_total(part_count, max_bits), keep_small_weights)
+  fail :tolerance_too_fine(finest)
 }
 
 // The length of each list.
@@ -87,7 +92,9 @@ pub fn ProportionCodec.code_count(self) -> u64 { @simplex.code_count }
 pub fn ProportionCodec.bits(self) -> Bits { bits_for(@code_count()) }
 
 // No part comes back further off than this fraction of the whole.
-pub fn ProportionCodec.max_error(self) -> F64 { error_bound(@simplex.parts, @simplex.total) }
+pub fn ProportionCodec.max_error(self) -> F64 {
+  error_bound(@simplex.parts, @simplex.total, @keep_small_weights)
+}
 
 // Returns the code of the closest shares. Each weight counts as its part of the weights' sum, which
 // needn't be one. If small weights are kept, at most `total()` weights can be above zero.
@@ -200,8 +207,11 @@ fn largest_total(parts: Parts, bits: Bits) -> Total {
   })
 }
 
-// The worst case is one spare unit that every part has an equal right to. The last term allows for
-// rounding.
-fn error_bound(parts: Parts, total: Total) -> F64 {
-  (1.0 - 1.0 / F64(parts)) / F64(total) + F64(parts) * 2.0 * F64.epsilon()
+// The worst case is one spare unit that every part has an equal right to. If small weights are
+// kept, it's one part that pays a unit for each of the others. A total that's too small for that
+// gets a bound of the whole, so that a codec can't meet a tolerance just by refusing most lists.
+// The last term allows for rounding.
+fn error_bound(parts: Parts, total: Total, keep_small_weights: Bool) -> F64 {
+  units_off = if keep_small_weights { F64(min(parts - 1, total)) } else { 1.0 - 1.0 / F64(parts) }
+  units_off / F64(total) + F64(parts) * 2.0 * F64.epsilon()
 }

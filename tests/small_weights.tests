@@ -2,8 +2,15 @@ import big { Integer }
 import packed_units { BadItem, ProportionCodec }
 import random
 
+type PartCount = Int where 1 <= it <= 40
+type Budget = Int where 6 <= it <= 64
+
 fn keeping(parts: Int, total: Int) -> ProportionCodec {
   ProportionCodec.with_total(parts, total, keep_small_weights: true)
+}
+
+fn keeping_within(parts: Int, fraction: F64) -> ProportionCodec {
+  ProportionCodec.with_tolerance(parts, fraction, keep_small_weights: true)
 }
 
 fn kept_shares(weights: [F64], total: Int) -> List<Int> {
@@ -14,10 +21,16 @@ fn kept_shares(weights: [F64], total: Int) -> List<Int> {
 test "a codec only keeps small weights if it's asked to" {
   expect not ProportionCodec.with_bits(4, 16).keeps_small_weights()
   expect not ProportionCodec.with_total(4, 71).keeps_small_weights()
+  expect not ProportionCodec.with_tolerance(4, 0.01).keeps_small_weights()
 
   asked = each(false, true)
-  expect ProportionCodec.with_bits(4, 16, keep_small_weights: asked).keeps_small_weights() == asked
-  expect ProportionCodec.with_total(4, 71, keep_small_weights: asked).keeps_small_weights() == asked
+  codec = each(
+    ProportionCodec.with_bits(4, 16, keep_small_weights: asked),
+    ProportionCodec.with_total(4, 71, keep_small_weights: asked),
+    ProportionCodec.with_tolerance(4, 0.01, keep_small_weights: asked),
+  )
+
+  expect codec.keeps_small_weights() == asked
 }
 
 test "only encoding differs from the ordinary codec" {
@@ -80,6 +93,10 @@ fn uneven_weights(parts: Int, edit rng: random.Rng) -> List<F64> {
   weights
 }
 
+fn keeps(shares: [Int], weights: [F64]) -> Bool {
+  every at, weight in weights { (shares[at] > 0) == (weight > 0.0) }
+}
+
 // Tries every sharing, in exact arithmetic. Returns none if none of them keeps the weights.
 fn best_of_all(weights: [F64], total: Int) -> List<Int>? {
   sizes = weights.map(weight => {
@@ -90,7 +107,7 @@ fn best_of_all(weights: [F64], total: Int) -> List<Int>? {
   ordinary = ProportionCodec.with_total(weights.size, total)
   var candidates = List
     .filled_by(Int(ordinary.code_count()), code => ordinary.decode(u64(code)))
-    .filter(shares => every at, weight in weights { (shares[at] > 0) == (weight > 0.0) })
+    .filter(shares => keeps(shares, weights))
     .map(shares => (squared_distance(shares, sizes), shares))
   candidates.sort_with((a, b) => if a.0 == b.0 { a.1 > b.1 } else { a.0.compare(b.0) < 0 })
   candidates.first().map(best => best.1)
@@ -117,4 +134,76 @@ test "a list gets the best of all the sharings that keep its weights" (seed: u32
   } else {
     expect kept_shares(weights, total) fails :too_many_to_keep(most) and most == total
   }
+}
+
+test "at any budget, weights are kept within the error bound" (
+  parts: PartCount,
+  bits: Budget,
+  seed: u32,
+) {
+  ordinary = ProportionCodec.with_bits(parts, bits)
+  codec = ProportionCodec.with_bits(parts, bits, keep_small_weights: true)
+  expect codec.total() == ordinary.total()
+
+  var rng = random.new(seed)
+  weights = uneven_weights(parts, edit rng)
+  if weights.count(weight => weight > 0.0) > codec.total() {
+    expect codec.error(weights) fails :too_many_to_keep(_)
+    return
+  }
+
+  (code, ordinary_code) = (codec.encode(weights), ordinary.encode(weights))
+  expect keeps(ordinary.decode(code), weights)
+  expect (code == ordinary_code) == keeps(ordinary.decode(ordinary_code), weights)
+  expect 0.0 <= codec.error(weights) <= codec.max_error()
+}
+
+// One part has nearly all the weight, and pays for as many others as the total allows.
+fn worst_list(codec: ProportionCodec) -> List<F64> {
+  var weights = List.filled_by(codec.parts(), at => if at < codec.total() { 1e-300 } else { 0.0 })
+  weights[0] = 1.0
+  weights
+}
+
+test "the worst list at every budget stays within the error bound" {
+  codec = ProportionCodec.with_bits(each(1, 2, 3, 8, 40), each(6..=64), keep_small_weights: true)
+  error = codec.error(worst_list(codec))
+  expect error <= codec.max_error()
+
+  bound = if codec.total() >= codec.parts() { error } else { 1.0 }
+  expect bound <= codec.max_error() < bound + 1e-13
+}
+
+test "a tolerance allows for the units that small weights take" {
+  weights = [1.0, 1e-9, 1e-9, 1e-9]
+  expect ProportionCodec.with_tolerance(4, 0.01).total() == 90
+  expect keeping(4, 90).error(weights) > 0.03
+
+  codec = keeping_within(4, 0.01)
+  expect codec.total() == 367 and codec.bits() == 23 and codec.error(weights) <= 0.01
+}
+
+test "a tolerance is kept on the worst list, with no bit to spare" (seed: u32) {
+  var rng = random.new(seed)
+  parts = 2 + rng.below(33)  // With over 34, even 64 bits don't have a unit for each.
+  finest = ProportionCodec.with_bits(parts, 64, keep_small_weights: true)
+  tolerance = finest.max_error().pow(rng.float())
+  codec = keeping_within(parts, tolerance)
+  expect codec.total() >= parts and codec.error(worst_list(codec)) <= tolerance
+
+  coarser = ProportionCodec.with_bits(parts, codec.bits() - 1, keep_small_weights: true)
+  expect coarser.max_error() > tolerance
+}
+
+test "a tolerance of the whole still gets a unit for each part, or is refused" {
+  parts = each(1..=34)
+  expect keeping_within(parts, 1.0).total() >= parts
+  expect keeping_within(35, 1.0) fails :tolerance_too_fine(_)
+}
+
+test "a tolerance that 64 bits can't keep is refused" {
+  finest = ProportionCodec.with_bits(8, 64, keep_small_weights: true).max_error()
+  too_fine = each(finest * 0.99, 0.0, -1.0, F64.nan())
+  expect keeping_within(8, finest).bits() == 64
+  expect keeping_within(8, too_fine) fails :tolerance_too_fine(offered) and offered == finest
 }
