@@ -78,5 +78,10 @@ fn main() {
       () => codes.map(code => codec.decode(code)),
       bytes => ProportionPack.open(bytes).values(),
     )
+
+    keeping = ProportionCodec.with_bits(parts, bits, keep_small_weights: true)
+    with_a_tiny_weight = lists.map(weights => weights[1..] + [1e-9])
+    time("  keep small weights", i => keeping.encode(lists[i]))
+    time("  keep a tiny one in each list", i => keeping.encode(with_a_tiny_weight[i]))
   }
 }

@@ -94,10 +94,19 @@ fn check_long_list(edit rng: random.Rng) {
   check([0, 500_000, 999_999].all(at => shares[at] == 1), "the three largest weights get it")
 }
 
+fn check_long_list_is_kept() {
+  codec = ProportionCodec.with_bits(1_000_000, 64, keep_small_weights: true)
+  var weights = List.filled(1_000_000, 0.0)
+  (weights[0], weights[500_000], weights[999_999]) = (5e-324, 1e308, 1.0)
+  shares = codec.decode(codec.encode(weights))
+  check([0, 500_000, 999_999].all(at => shares[at] == 1), "three weights in a million are kept")
+}
+
 fn main() {
   var rng = random.new(1)
   check_every_code(20)
   for bits in [6, 9, 11, 13, 16] { check_closest(bits, edit rng) }
   check_error_bounds(edit rng)
   check_long_list(edit rng)
+  check_long_list_is_kept()
 }

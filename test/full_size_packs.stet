@@ -59,9 +59,29 @@ fn check_proportions(edit rng: random.Rng) {
   check(fitted.codec().report(lists).worst_error <= 1e-4, "proportions keep a tolerance")
 }
 
+fn check_small_weights(edit rng: random.Rng) {
+  codec = ProportionCodec.with_bits(4, 16, keep_small_weights: true)
+  lists: List<List<F64>> =
+    List.filled_by(count, _ => [1.0, rng.float().powi(8), 0.0, rng.float().powi(8)])
+  values = ProportionPack.open(ProportionPack.write(codec, lists)).values()
+  check(
+    values == lists.map(weights => codec.decode(codec.encode(weights))),
+    "kept shares come back",
+  )
+  for index, weights in lists {
+    check(
+      every at, share in values[index] { (share > 0) == (weights[at] > 0.0) },
+      "weights are kept",
+    )
+  }
+
+  check(codec.report(lists).worst_error <= codec.max_error(), "kept weights stay within the bound")
+}
+
 fn main() {
   var rng = random.new(1)
   check_directions(edit rng)
   check_rotations(edit rng)
   check_proportions(edit rng)
+  check_small_weights(edit rng)
 }

@@ -127,3 +127,30 @@ test "damaged bytes only open if they're what their lists pack to" (
     expect ProportionPack.write(pack.codec(), weights) == bytes
   }
 }
+
+test "a pack keeps small weights if its codec does, but opens with the ordinary codec" {
+  lists: List<List<F64>> = [[50.0, 50.0, 1.0], [0.0, 0.0, 5.0]]
+  bytes = ProportionPack.write(ProportionCodec.with_total(3, 10, keep_small_weights: true), lists)
+  expect bytes == hex("03 03 0A 02 90 20")
+  expect ProportionPack.write(ProportionCodec.with_total(3, 10), lists) == hex("03 03 0A 02 8F 20")
+
+  for pack in [ProportionPack.open(bytes), ProportionPack.open_lossy(bytes)] {
+    expect pack.values() == [[5, 4, 1], [0, 0, 10]]
+    expect not pack.codec().keeps_small_weights()
+    expect ProportionPack.write(pack.codec(), [[5.0, 4.0, 1.0], [0.0, 0.0, 10.0]]) == bytes
+  }
+}
+
+test "the first list whose weights can't all be kept is refused" {
+  codec = ProportionCodec.with_total(3, 2, keep_small_weights: true)
+  lists: List<List<F64>> = [[1.0, 0.0, 1.0], [1.0, 1.0, 1.0], [1.0, -1.0, 1.0]]
+  expect ProportionPack.write(codec, lists) fails BadItem {
+    index: 1,
+    problem: :too_many_to_keep(2),
+  }
+}
+
+test "packing to a tolerance doesn't keep small weights" {
+  bytes = ProportionPack.write_within(3, [[50.0, 50.0, 1.0]], 0.01)
+  expect ProportionPack.open(bytes).values() == [[1, 1, 0]]
+}
