@@ -4,6 +4,7 @@ must only panic explicitly
 
 import ../grids/counting { Parts, Total, max_total, ways_below, ways_to_share }
 import ../grids/exact_rounding { worst_gap }
+import ../grids/keeping { is_settled }
 import ../grids/rounding { favors_earlier, is_closest }
 import ../grids/search { last_fitting }
 import ../grids/simplex { Simplex, first_code, is_sharing }
@@ -11,7 +12,7 @@ import ./budget { Bits, bits_for, check_budget, max_bits }
 import ./problems { BadItem, BadSetup, BadValue, UnusedCode }
 import ./report { Report, is_report_on, measure }
 import ./scaling { are_weights, exact_sizes, exact_weights }
-import ./shares { closest_keeping_shares, closest_shares }
+import ./shares { closest_keeping_shares, closest_shares, keeps_weights }
 
 // Pass `keep_small_weights: true` to a constructor, and no weight above zero comes back as zero.
 pub type ProportionCodec { simplex: Simplex, keep_small_weights: Bool }
@@ -26,6 +27,7 @@ pub fn ProportionCodec.with_bits(
   claim succeeds == (0 <= bits <= 64 and Parts.of(parts) is some(n) and n <= 1 << bits)
   claim if succeeds { result.parts() == parts and result.bits() <= bits }
   claim if succeeds { is_largest_total(result.total(), parts, bits) }
+  claim if succeeds { result.keeps_small_weights() == keep_small_weights }
 
   part_count = Parts.of(parts) else fail :bad_part_count
   check_budget(bits, u64(part_count))  // With a total of 1, there's a code for each part.
@@ -43,6 +45,7 @@ pub fn ProportionCodec.with_total(
       and 1 <= total <= max_total
       and ways_below(parts - 1, total + 1) < 1 << 64)
   claim if succeeds { result.parts() == parts and result.total() == total }
+  claim if succeeds { result.keeps_small_weights() == keep_small_weights }
 
   part_count = Parts.of(parts) else fail :bad_part_count
   whole = Total.of(total) else fail :bad_total
@@ -58,8 +61,10 @@ pub fn ProportionCodec.with_tolerance(
   keep_small_weights: Bool = false,
 ) -> ProportionCodec fails BadSetup {
   claim if succeeds { result.parts() == parts and result.max_error() <= fraction }
+  claim if succeeds { result.keeps_small_weights() == keep_small_weights }
   claim every bits in 0..=max_bits {
-    if ProportionCodec.with_bits(parts, bits) returns codec and codec.max_error() <= fraction {
+    if ProportionCodec.with_bits(parts, bits, keep_small_weights) returns codec
+        and codec.max_error() <= fraction {
       succeeds and result.bits() <= bits
     }
   }
@@ -102,7 +107,12 @@ pub fn ProportionCodec.encode(self, weights: [F64]) -> u64 fails BadValue {
   claim never panics
   claim succeeds == @accepts(weights)
   claim if succeeds { result < @code_count() and result < 1 << @bits() }
-  claim if succeeds {
+  claim if succeeds and @keeps_small_weights() {
+    keeps_weights(@decode(result), weights)
+      and is_settled(@decode(result), exact_sizes(weights), @total())
+  }
+
+  claim if succeeds and not @keeps_small_weights() {
     (decoded, exact) = (@decode(result), exact_sizes(weights))
     is_closest(decoded, exact, @total())
       and favors_earlier(decoded, exact, @total())
@@ -176,7 +186,9 @@ pub fn ProportionCodec.report(self, lists: [List<F64>]) -> Report fails BadItem 
 }
 
 pub spec fn ProportionCodec.accepts(self, weights: [F64]) -> Bool {
-  weights.size == @parts() and are_weights(weights)
+  weights.size == @parts()
+    and are_weights(weights)
+    and (not @keeps_small_weights() or weights.count(weight => weight > 0.0) <= @total())
 }
 
 // A total that's larger by one isn't allowed, or has too many codes for `bits`.

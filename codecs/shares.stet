@@ -9,6 +9,7 @@ part proofs/shares
 
 import ../grids/counting { Total }
 import ../grids/exact_rounding { restore_lost_weights, round_exactly }
+import ../grids/keeping { is_settled }
 import ../grids/rounding { Weight, favors_earlier, is_closest, round_to_shares, shortfall, sum_of }
 import ./problems { BadValue }
 import ./scaling { Width, are_weights, exact_sizes, exact_weights, is_scaling, whole_weights }
@@ -37,10 +38,20 @@ pub fn closest_shares(weights: [F64], total: Total) -> List<Int> fails BadValue 
 
 // Returns the closest shares of those that give every weight above zero a unit.
 pub fn closest_keeping_shares(weights: [F64], total: Total) -> List<Int> fails BadValue {
+  claim succeeds == (are_weights(weights) and weights.count(weight => weight > 0.0) <= total)
+  claim if succeeds { result.sum() == total and keeps_weights(result, weights) }
+  claim if succeeds { is_settled(result, exact_sizes(weights), total) }
+
   shares = closest_shares(weights, total)
   if every at, weight in weights { weight == 0.0 or shares[at] > 0 } { return shares }
   if weights.count(weight => weight > 0.0) > total { fail :too_many_to_keep(total) }
   restore_lost_weights(shares, exact_weights(weights), total)
+}
+
+pub spec fn keeps_weights(shares: [Int], weights: [F64]) -> Bool {
+  shares.size == weights.size and every at, weight in weights {
+    if weight > 0.0 { shares[at] >= 1 } else { shares[at] == 0 }
+  }
 }
 
 // A float has 53 bits, so a scaled weight that's as long as that has lost none.

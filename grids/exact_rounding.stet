@@ -4,6 +4,7 @@ must only panic explicitly
 
 import big { Integer, Nat, power }
 import ./counting { Total }
+import ./keeping { is_settled }
 import ./rounding { favors_earlier, is_closest, shortfall }
 
 pub spec fn values_of(numbers: [Integer]) -> [Int] { numbers.map(number => number.value()) }
@@ -71,12 +72,25 @@ pub fn round_exactly(weights: [Integer], total: Total) -> List<Int> {
 // Turns the closest shares into the closest that give every weight above zero a unit. Each unit
 // comes from the share that's furthest over its exact part, of those that have one to spare.
 pub fn restore_lost_weights(closest: [Int], weights: [Integer], total: Total) -> List<Int> {
-  proved require closest.size == weights.size
+  proved require is_settled(closest, values_of(weights), total), closest.sum() == total
+  proved require every at, weight in weights {
+    closest[at] >= 0 and weight.value() >= 0 and (closest[at] == 0 or weight.value() > 0)
+  }
+
+  proved require values_of(weights).count(weight => weight > 0) <= total
+  claim never panics
+  claim is_settled(result, values_of(weights), total) and result.sum() == total
+  claim every at, weight in weights { result[at] >= 0 and (result[at] > 0) == (weight.value() > 0) }
 
   whole = sum_of(weights)
   var shares = copy closest
   for at, weight in weights {
+    invariant is_settled(shares, values_of(weights), total) and shares.sum() == total
+    invariant every i, share in shares { share >= 0 and (share == 0 or weights[i].value() > 0) }
+    invariant every i in 0..at { shares[i] > 0 or weights[i].value() == 0 }
+
     if shares[at] > 0 or weight.is_zero() { continue }
+    proof keeping.a_unit_is_spare(shares, values_of(weights), at)
     giver = find_giver(shares, weights, whole, total)
     shares[giver] -= 1
     shares[at] = 1
@@ -87,9 +101,27 @@ pub fn restore_lost_weights(closest: [Int], weights: [Integer], total: Total) ->
 
 // In a tie, the later part gives up its unit.
 fn find_giver(shares: [Int], weights: [Integer], whole: Integer, total: Total) -> Size {
+  proved require shares.size == weights.size, shares.any(share => share > 1)
+  claim never panics
+  claim result < shares.size and shares[result] > 1
+  claim every at, share in shares {
+    share <= 1
+      or shortfall(shares[result], weights[result].value(), whole.value(), total) + Int(result < at)
+        <= shortfall(share, weights[at].value(), whole.value(), total)
+  }
+
   var giver = shares.find_where(share => share > 1) else panic("some share has a unit to spare")
   var least = shortfall_of(shares[giver], weights[giver], whole, total)
   for at in giver + 1..shares.size {
+    invariant 0 <= giver < at and shares[giver] > 1
+    invariant least.value()
+      == shortfall(shares[giver], weights[giver].value(), whole.value(), total)
+    invariant every i in 0..at {
+      shares[i] <= 1
+        or least.value() + Int(giver < i)
+          <= shortfall(shares[i], weights[i].value(), whole.value(), total)
+    }
+
     if shares[at] <= 1 { continue }
     short = shortfall_of(shares[at], weights[at], whole, total)
     if short.compare(least) <= 0 { (giver, least) = (at, short) }

@@ -54,6 +54,7 @@ pub fn ProportionPack.write_within(parts: Int, lists: [List<F64>], fraction: F64
 pub fn ProportionPack.open(bytes: [u8]) -> ProportionPack fails BadPack {
   claim never panics
   claim terminates
+  claim if succeeds { not result.codec().keeps_small_weights() }
 
   pack = ProportionPack.open_lossy(bytes)
   pack.codes.refuse_spares()
@@ -64,6 +65,7 @@ pub fn ProportionPack.open(bytes: [u8]) -> ProportionPack fails BadPack {
 pub fn ProportionPack.open_lossy(bytes: [u8]) -> ProportionPack fails BadPack {
   claim never panics
   claim terminates
+  claim if succeeds { not result.codec().keeps_small_weights() }
   claim if succeeds {
     bytes == header_for(result.codec, result.count()) + result.codes.bytes
   }
@@ -85,7 +87,8 @@ pub fn ProportionPack.open_lossy(bytes: [u8]) -> ProportionPack fails BadPack {
   ProportionPack { codec, codes }
 }
 
-// The codec is borrowed, since it may hold a large table.
+// The codec is borrowed, since it may hold a large table. It never keeps small weights, since the
+// bytes don't record that choice.
 pub fn ProportionPack.codec(self) -> read ProportionCodec { @codec }
 
 pub fn ProportionPack.count(self) -> Size { @codes.count }
