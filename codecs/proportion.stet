@@ -4,7 +4,7 @@ must only panic explicitly
 
 import ../grids/counting { Parts, Total, max_total, ways_below, ways_to_share }
 import ../grids/exact_rounding { worst_gap }
-import ../grids/keeping { is_settled }
+import ../grids/keeping { is_preferred, is_settled }
 import ../grids/rounding { favors_earlier, is_closest }
 import ../grids/search { last_fitting }
 import ../grids/simplex { Simplex, first_code, is_sharing }
@@ -119,6 +119,12 @@ pub fn ProportionCodec.encode(self, weights: [F64]) -> u64 fails BadValue {
       and every at, weight in weights { weight != 0.0 or decoded[at] == 0 }
   }
 
+  // The shares are the ordinary ones, unless those lose a weight that has to be kept.
+  claim if succeeds {
+    closest = closest_shares(weights, @simplex.total)
+    @decode(result) == closest or (@keeps_small_weights() and not keeps_weights(closest, weights))
+  }
+
   if weights.size != @parts() { fail :wrong_length(@parts()) }
   shares = if @keep_small_weights {
     closest_keeping_shares(weights, @simplex.total)
@@ -206,6 +212,27 @@ pub proof fn shares_survive(codec: ProportionCodec, shares: [Int]) {
 
 pub proof fn code_survives(codec: ProportionCodec, code: u64) {
   claim if codec.decode(code) returns shares { codec.encode_shares(shares) == code }
+}
+
+// Of all the sharings that keep a list's weights, it gets the closest.
+pub proof fn kept_shares_are_closest(codec: ProportionCodec, weights: [F64], others: [Int]) {
+  require codec.keeps_small_weights(), others.sum() == codec.total(), keeps_weights(others, weights)
+  claim if codec.encode(weights) returns code {
+    is_preferred(codec.decode(code), others, exact_sizes(weights), codec.total())
+  }
+
+  if codec.encode(weights) returns code {
+    keeping.settled_is_best(codec.decode(code), others, exact_sizes(weights), codec.total())
+  }
+}
+
+// A list that loses no weight gets the same code, whether or not small weights are kept.
+pub proof fn codes_agree(keeper: ProportionCodec, ordinary: ProportionCodec, weights: [F64]) {
+  require keeper.keeps_small_weights(), not ordinary.keeps_small_weights()
+  require keeper.parts() == ordinary.parts(), keeper.total() == ordinary.total()
+  claim if ordinary.encode(weights) returns code and keeps_weights(ordinary.decode(code), weights) {
+    keeper.encode(weights) returns same and same == code
+  }
 }
 
 fn largest_total(parts: Parts, bits: Bits) -> Total {

@@ -41,6 +41,9 @@ pub fn closest_keeping_shares(weights: [F64], total: Total) -> List<Int> fails B
   claim succeeds == (are_weights(weights) and weights.count(weight => weight > 0.0) <= total)
   claim if succeeds { result.sum() == total and keeps_weights(result, weights) }
   claim if succeeds { is_settled(result, exact_sizes(weights), total) }
+  claim if closest_shares(weights, total) returns closest and keeps_weights(closest, weights) {
+    succeeds and result == closest
+  }
 
   shares = closest_shares(weights, total)
   if every at, weight in weights { weight == 0.0 or shares[at] > 0 } { return shares }
