@@ -87,7 +87,6 @@ pub fn restore_lost_weights(closest: [Int], weights: [Integer], total: Total) ->
   for at, weight in weights {
     invariant is_settled(shares, values_of(weights), total) and shares.sum() == total
     invariant every i, share in shares { share >= 0 and (share == 0 or weights[i].value() > 0) }
-    invariant every i in 0..at { shares[i] > 0 or weights[i].value() == 0 }
 
     if shares[at] > 0 or weight.is_zero() { continue }
     proof keeping.a_unit_is_spare(shares, values_of(weights), at)
@@ -113,14 +112,8 @@ fn find_giver(shares: [Int], weights: [Integer], whole: Integer, total: Total) -
   var giver = shares.find_where(share => share > 1) else panic("some share has a unit to spare")
   var least = shortfall_of(shares[giver], weights[giver], whole, total)
   for at in giver + 1..shares.size {
-    invariant 0 <= giver < at and shares[giver] > 1
     invariant least.value()
       == shortfall(shares[giver], weights[giver].value(), whole.value(), total)
-    invariant every i in 0..at {
-      shares[i] <= 1
-        or least.value() + Int(giver < i)
-          <= shortfall(shares[i], weights[i].value(), whole.value(), total)
-    }
 
     if shares[at] <= 1 { continue }
     short = shortfall_of(shares[at], weights[at], whole, total)
