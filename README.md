@@ -45,7 +45,8 @@ All three codecs have these. `ProportionCodec`'s constructors take the number of
 | `report(values)` | The `worst_error` in your data, and its `worst_index`. |
 
 `ProportionCodec` also has `with_total(parts, total)`, `parts()`, `total()`, and `encode_shares` for
-whole shares that already add up. Divide a share by `total()` to get a fraction.
+whole shares that already add up. Divide a share by `total()` to get a fraction. A small weight can
+round to a share of zero, unless you [ask to keep it](#keeping-small-weights).
 
 An error is an angle in radians: between two directions, or of the turn between two rotations. For
 proportions, it's how far off the worst part is, as a fraction of the whole.
@@ -65,6 +66,41 @@ data, or for proportions `parts()` and `total()`.
 On one core, encoding a direction or a rotation takes under 50 ns, and decoding it under 10. Four
 proportions in 32 bits take about 100 ns each way. bench/main.stet measures that. Make a codec once
 and reuse it, since one for proportions may build a table.
+
+## Keeping small weights
+
+Pass `keep_small_weights: true` to `ProportionCodec`'s `with_bits`, `with_total` or `with_tolerance`.
+Then every weight above zero, however tiny, gets a share of at least 1, and a zero still gets 0.
+`keeps_small_weights()` says whether a codec does that.
+
+```stet
+import local/packed_units { ProportionCodec }
+
+fn main() {
+  prizes = ProportionCodec.with_total(parts: 4, total: 100, keep_small_weights: true)
+  Console.print("{prizes.decode(prizes.encode([600.0, 394.0, 3.0, 3.0]))}")  // [59, 39, 1, 1]
+}
+```
+
+Of the sharings that keep every weight, a list gets the one with the least sum of squared
+differences from its exact shares. Of two that tie, it gets the one with the larger share at the
+first part where they differ. So a list that loses no weight gets its ordinary code.
+
+- **A list can't have more weights above zero than `total()`,** since each needs a unit. One that
+  does is refused with `BadValue.too_many_to_keep`, which holds the total. That can't happen if
+  `total()` is at least `parts()`, which 64 bits allow for up to 34 parts.
+- **Errors can be larger,** since one part may pay a unit for each of the others. `max_error()` is
+  about (parts - 1) / total, or 1 if that's less. `error` and `report` measure the shares that a
+  list really gets.
+- **So a tolerance usually takes more bits.** Four parts within 0.01 take 23, and not 17. A
+  tolerance of 1 or less gets a unit for every part, or is refused. A budget gives the same total
+  either way.
+- **A code decodes the same way with either codec.** A pack's bytes don't record the choice, so it
+  opens with the ordinary codec of the same parts and total. `write_within` never keeps small
+  weights.
+
+A list that would have lost a weight is mended with big integers, and takes about five times as long
+to encode.
 
 ## Packs
 
@@ -154,7 +190,8 @@ finds the nearest point, and scales it back (codecs/). Lists of codes become byt
   encoder tests the eight corners of their cell.
 - **Proportions** are rounded by largest remainders, and numbered among all the ways of sharing out
   the total. The top 60 bits of the weights nearly always settle that, and big integers take over
-  where the rest could matter.
+  where the rest could matter. To keep a weight that this loses, a unit is taken from the share
+  that's furthest over its exact part, of those that have one to spare.
 
 ## What's proved
 
@@ -175,18 +212,22 @@ finds the nearest point, and scales it back (codecs/). Lists of codes become byt
   up to 1e-11 of a squared grid step. They're measured from the value once it's been scaled onto the
   grid, and the proof doesn't cover the rounding of that. If the encoder's own distances are equal,
   the tie goes as NOTES.md says.
-- Against the exact values of your weights, each share that comes back is less than one unit off,
-  moving a unit between shares brings them no closer, a tie goes to the earlier part, and a zero
-  stays zero.
+- With an ordinary codec, and against the exact values of your weights, each share that comes back
+  is less than one unit off, moving a unit between shares brings them no closer, a tie goes to the
+  earlier part, and a zero stays zero.
+- A codec keeps small weights just when it was asked to. Then no weight above zero comes back as
+  zero, and no zero as anything else. No other sharing that does so has a smaller sum of squared
+  differences from the exact shares, and a tie goes as described above. A list that loses no weight
+  with the ordinary codec gets the same code with both.
 - Whole shares come back unchanged from `encode_shares` and `decode`, and no two codes decode to the
   same shares.
 - No item has a larger `error` than a `report`'s worst, and it names the first item with that error.
   It fails only if an item can't be packed, and then names the first of those.
 - `write` gives the bytes that are described above. It fails only if an item can't be packed, and
   then names the first of those.
-- What `write` gives opens with the same codec and count, and each item's code and value are what
-  `encode` and `decode` give it alone. `values()` agrees with `value_at`, which refuses only an
-  index outside the list.
+- What `write` gives opens with the same codec and count, except that the codec never keeps small
+  weights. Each item's code and value are what `encode` and `decode` give it alone, with the codec
+  that wrote it. `values()` agrees with `value_at`, which refuses only an index outside the list.
 - No bytes make `open` or `open_lossy` panic or loop forever.
 - Bytes that `open` takes are exactly what `write` gives for any values that get their codes. That
   their own `values()` get those codes is only tested.
@@ -204,6 +245,7 @@ finds the nearest point, and scales it back (codecs/). Lists of codes become byt
 - Passing a decoded value to `encode` gives its code again.
 - No error is above `max_error()`, which is what keeps a tolerance. This is tried at every budget
   from 6 bits up, on random values and where the grid is coarsest, and more lightly below that.
+  Codecs that keep small weights are tried from 6 bits up, on random lists and on their worst ones.
 - `error` is the angle or the fraction that's described above, and is never a NaN, which a report
   couldn't rank. An angle is right to within 1e-14. A fraction is the nearest float, though below
   1e-307 it can be the next one.
