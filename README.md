@@ -195,44 +195,54 @@ finds the nearest point, and scales it back (codecs/). Lists of codes become byt
 
 ## What's proved
 
+The rules about tolerances and reports go by the numbers that `error` and `max_error()` give. That
+those numbers are right is only tested, so **it's tested, and not proved, that a value really comes
+back within a tolerance.**
+
+**Every codec**
 - A decoded direction or rotation has a squared length within 1e-14 of one. Decoded shares are never
-  negative, and add up exactly to the total. `decode` takes every code below `code_count()`, and
-  `decode_lossy` takes any number.
-- `encode` never panics, and refuses only the values that are listed above. `ProportionCodec.error`
-  never panics either.
-- A code fits in the budget that was given to `with_bits`, and the next finer grid wouldn't, unless
-  the total is already 2^53. For directions and rotations, `bits()` is enough to rebuild the codec.
-- `with_tolerance` gives a codec whose `max_error()` is within the tolerance whenever some budget has
-  one, and uses no more bits than that budget.
-- A vector of any length along an axis comes back as exactly that axis, and the identity comes back
-  exactly from either form.
+  negative, and add up exactly to the total.
+- `encode` refuses only the values that are listed above. `decode` takes every code below
+  `code_count()`, and `decode_lossy` takes any number.
+- `encode`, `decode_lossy` and `ProportionCodec.error` never panic.
+- A code fits in the budget that was given to `with_bits`. The next finer grid wouldn't, unless the
+  total is already 2^53.
+- `with_tolerance` gives a codec whose `max_error()` is within the tolerance, if any budget has one.
+  It uses no more bits than the smallest such budget.
+- A `report` gives the largest `error` of any item, and names the first item with that error.
+
+**Directions and rotations**
+- A vector of any length along an axis comes back as exactly that axis. The identity rotation comes
+  back exactly too.
 - q and -q get the same code.
-- A direction or a rotation gets the closest corner of the grid cell that it lands in, and `decode`
-  points at that corner. Distances are floats, so another corner's squared distance may be less by
-  up to 1e-11 of a squared grid step. They're measured from the value once it's been scaled onto the
-  grid, and the proof doesn't cover the rounding of that. If the encoder's own distances are equal,
-  the tie goes as NOTES.md says.
-- With an ordinary codec, and against the exact values of your weights, each share that comes back
-  is less than one unit off, moving a unit between shares brings them no closer, a tie goes to the
-  earlier part, and a zero stays zero.
-- A codec keeps small weights just when it was asked to. Then no weight above zero comes back as
-  zero, and no zero as anything else. No other sharing that does so has a smaller sum of squared
-  differences from the exact shares, and a tie goes as described above. A list that loses no weight
-  with the ordinary codec gets the same code with both.
+- A value comes back as the closest corner of the grid cell that it lands in, up to float rounding:
+  another corner's squared distance may be less by 1e-11 of a squared grid step. The proof doesn't
+  cover the rounding in scaling the value onto the grid.
+- Passing a codec's `bits()` to `with_bits` gives the same codec.
+
+**Proportions,** measured against the exact values of your weights
+- With an ordinary codec, each share is less than one unit off, and moving a unit between shares
+  brings them no closer. A tie goes to the earlier part, and a zero stays zero.
+- A codec keeps small weights only if you ask. Then no weight above zero comes back as zero, and no
+  zero comes back as anything else.
+- Of the sharings that keep every weight, such a codec picks the one with the least sum of squared
+  differences. A tie goes to the larger share at the first part where they differ.
+- A list that loses no weight with the ordinary codec gets the same code with both.
 - Whole shares come back unchanged from `encode_shares` and `decode`, and no two codes decode to the
   same shares.
-- No item has a larger `error` than a `report`'s worst, and it names the first item with that error.
-  It fails only if an item can't be packed, and then names the first of those.
-- `write` gives the bytes that are described above. It fails only if an item can't be packed, and
-  then names the first of those.
-- What `write` gives opens with the same codec and count, except that the codec never keeps small
-  weights. Each item's code and value are what `encode` and `decode` give it alone, with the codec
-  that wrote it. `values()` agrees with `value_at`, which refuses only an index outside the list.
+
+**Packs**
+- `write` gives the bytes that are described above.
+- `write` and `report` fail only if an item can't be packed, and then name the first such item.
+- What `write` gives opens with the same codec and count, except that the opened codec never keeps
+  small weights. Each item has the code and the value that the writer's codec gives it alone.
+- `values()` agrees with `value_at`, which refuses only an index outside the list.
 - No bytes make `open` or `open_lossy` panic or loop forever.
-- Bytes that `open` takes are exactly what `write` gives for any values that get their codes. That
-  their own `values()` get those codes is only tested.
-- `write_within` succeeds whenever some budget leaves no item with an `error` above the tolerance,
-  and packs with the smallest such budget. Otherwise it fails.
+- A list of codes has only one pack: if `open` takes some bytes, then writing any values that get
+  the same codes, with the same codec, gives those bytes.
+- `write_within` packs with the smallest budget at which no item's `error` is above the tolerance.
+  It fails only if an item or the number of parts is bad, the tolerance is negative or isn't a
+  number, or no budget will do.
 
 ## What's only tested
 
@@ -242,7 +252,10 @@ finds the nearest point, and scales it back (codecs/). Lists of codes become byt
 - No other code, in the cell or outside it, is closer to the direction or the rotation that you gave,
   beyond float rounding. This is compared with every code at some budgets up to 16 bits, and with
   nearby codes up to 64, where none may be closer by over 1e-14 radians.
-- Passing a decoded value to `encode` gives its code again.
+- If two codes are equally close to a direction or a rotation, `encode` picks the one that NOTES.md
+  says. That's proved of the search among a cell's corners, but not of the code that calls it.
+- Passing a decoded value to `encode` gives its code again. So writing an opened pack's `values()`
+  gives its bytes again, if it has no spare code.
 - No error is above `max_error()`, which is what keeps a tolerance. This is tried at every budget
   from 6 bits up, on random values and where the grid is coarsest, and more lightly below that.
   Codecs that keep small weights are tried from 6 bits up, on random lists and on their worst ones.
