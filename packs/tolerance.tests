@@ -1,3 +1,4 @@
+import random
 import vectors { vec3 }
 import extra/space { Quat }
 import ../codecs/direction { DirectionCodec }
@@ -60,4 +61,32 @@ test "a plain list whose detailed items come last takes at most five reports" {
   var lists = List.filled_by(999, _ => copy [1.0, 0.0, 0.0, 0.0][..])
   lists.push([3.0, 6.0, 11.0, 18.0].map(square => square.sqrt()))
   for reports in reports_for_each_kind(lists, each(1e-5, 1e-12)) { expect reports <= 5.0 }
+}
+
+// Its components can be of very different sizes, or small whole numbers that suit some budgets.
+fn detailed_item(parts: Size, edit rng: random.Rng) -> List<F64> {
+  (is_whole, scale) = (rng.chance(0.2), F64(10).powi(-rng.below(6)))
+  List.filled_by(parts, at => {
+    if at == 0 { 1.0 } else if is_whole { F64(rng.below(6)) } else { rng.float() * scale }
+  })
+}
+
+// Up to a hundredth of the items are detailed. They're in one run, or scattered.
+fn mostly_plain_lists(edit rng: random.Rng) -> List<List<F64>> {
+  (count, parts, detailed) = (1000, [4, 8][rng.below(2)], [0, 1, 2, 5, 10][rng.below(5)])
+  var lists = List.filled(count, List.filled(parts, 0.0))
+  for edit list in lists { list[rng.below(3)] = 1.0 }
+
+  start = [0, rng.below(count - detailed), count - detailed][rng.below(3)]
+  for at in start..start + detailed { lists[at] = detailed_item(parts, edit rng) }
+  if rng.chance(0.3) { rng.shuffle(edit lists) }
+  lists
+}
+
+test "packing or refusing takes at most five reports, wherever the detailed items lie" (seed: u32) {
+  var rng = random.new(seed)
+  tolerance = [-1.0, F64.nan(), 0.0, 1e-9, 1e-7, 1e-5, 1e-3, 0.1][rng.below(8)]
+  for reports in reports_for_each_kind(mostly_plain_lists(edit rng), tolerance) {
+    expect reports <= 5.0
+  }
 }
