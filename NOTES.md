@@ -22,7 +22,8 @@
    the ordinary codec of the same parts and total.
 9. No bytes crash opening. Any that open, unforgiven, are exactly what packing their values with
    their codec writes.
-10. A list packed to a tolerance comes back within it, and no smaller budget would do.
+10. A list packed to a tolerance comes back within it, and no smaller budget would do, whatever its
+    order.
 11. If I ask to keep small weights, no weight above zero comes back as zero, and no zero comes back
     as anything else.
 12. If I don't ask, every code is as it was.

@@ -136,8 +136,9 @@ fn main() {
 Writing fails with a `BadItem` for the first item that can't be packed. If the items are good but no
 budget will do, `write_within` fails with `BadSetup.tolerance_too_fine`, which holds the smallest
 worst error that any budget reaches on them. A larger budget can be worse for a given list, so it
-tries each in turn, and leaves one at the first item that misses. That's usually a few passes over
-the list, and at most two for each budget.
+tries each in turn, starting with the items that ruled out the earlier ones. Packing or refusing
+usually takes as long as one to three reports on the list. If most items are plain, such as
+[1, 0, 0, 0], it takes at most about five, wherever the detailed ones lie.
 
 Opening fails with a `BadPack`. If several of these apply, it may give any one.
 
@@ -270,3 +271,5 @@ back within a tolerance.**
 - `open_lossy` wraps spare codes as `decode_lossy` does, and refuses all else that `open` does.
 - `write_within` agrees with a `report` at every budget, and refuses a bad item before a bad
   tolerance.
+- `write_within` works out no more errors than five reports would, on lists in which up to a
+  hundredth of the items are detailed, and the rest lie along an axis or have just one part.

@@ -4,13 +4,12 @@ must only panic explicitly
 
 import leb128 { encoding }
 import vectors { Vec3 }
-import ../codecs/budget { Bits }
 import ../codecs/direction { DirectionCodec, bits_rebuild_the_codec, is_direction }
 import ../codecs/problems { BadItem, BadSetup }
 import ./codes { Codes, code_in, encode_all, is_filled_out, same_codes_same_bytes, write_codes }
 import ./header { PackKind, read_number, skip_kind, write_number }
 import ./problems as pack_problems { BadIndex, BadPack }
-import ./tolerance { is_within, smallest_budget, worst_within }
+import ./tolerance { is_within, smallest_budget }
 
 // An opened pack. It keeps a copy of the bytes, and decodes an item when that's asked for.
 pub type DirectionPack { codec: DirectionCodec, codes: Codes }
@@ -41,7 +40,13 @@ pub fn DirectionPack.write_within(directions: [Vec3<F64>], radians: F64) -> List
     }
   }
 
-  bits = smallest_budget(3, radians, (budget, limit) => worst_at(budget, directions, limit))
+  bits = smallest_budget(
+    directions,
+    radians,
+    3,
+    budget => DirectionCodec.with_bits(budget),
+    (codec, direction) => codec.error(direction),
+  )
   DirectionPack.write(DirectionCodec.with_bits(bits), directions)
 }
 
@@ -155,16 +160,6 @@ pub proof fn bytes_survive(bytes: [u8], again: [u8], directions: [Vec3<F64>]) {
   spec opened = DirectionPack.open(bytes)
   spec body = again[header_for(opened.codec, opened.count()).size..]
   same_codes_same_bytes(body, opened.codes.bytes, opened.count(), opened.codec.bits())
-}
-
-fn worst_at(bits: Bits, directions: [Vec3<F64>], limit: F64) -> F64? fails BadItem | BadSetup {
-  claim (succeeds and result is not none) == keeps_tolerance(bits, directions, limit)
-  claim if fails and bits >= 3 {
-    any direction in directions { not is_direction(direction) }
-  }
-
-  codec = DirectionCodec.with_bits(bits)
-  worst_within(directions, limit, direction => codec.error(direction))
 }
 
 fn header_of(codec: DirectionCodec, count: Size) -> List<u8> {

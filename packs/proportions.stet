@@ -12,7 +12,7 @@ import ../grids/simplex { same_code_same_shares }
 import ./codes { Codes, code_in, encode_all, is_filled_out, same_codes_same_bytes, write_codes }
 import ./header { PackKind, read_number, skip_kind, write_number }
 import ./problems as pack_problems { BadIndex, BadPack }
-import ./tolerance { is_within, smallest_budget, worst_within }
+import ./tolerance { is_within, smallest_budget }
 
 // An opened pack. It keeps a copy of the bytes, and decodes an item when that's asked for.
 pub type ProportionPack { codec: ProportionCodec, codes: Codes }
@@ -44,9 +44,13 @@ pub fn ProportionPack.write_within(parts: Int, lists: [List<F64>], fraction: F64
   }
 
   part_count = Parts.of(parts) else fail BadSetup.bad_part_count
-  fewest_bits = bits_for(u64(part_count))
-  bits =
-    smallest_budget(fewest_bits, fraction, (budget, limit) => worst_at(parts, budget, lists, limit))
+  bits = smallest_budget(
+    lists,
+    fraction,
+    bits_for(u64(part_count)),
+    budget => ProportionCodec.with_bits(parts, budget),
+    (codec, weights) => codec.error(weights),
+  )
   ProportionPack.write(ProportionCodec.with_bits(parts, bits), lists)
 }
 
@@ -186,15 +190,6 @@ pub proof fn bytes_survive(bytes: [u8], again: [u8], lists: [List<F64>]) {
   spec opened = ProportionPack.open(bytes)
   spec body = again[header_for(opened.codec, opened.count()).size..]
   same_codes_same_bytes(body, opened.codes.bytes, opened.count(), opened.codec.bits())
-}
-
-fn worst_at(parts: Int, bits: Bits, lists: [List<F64>], limit: F64) -> F64?
-    fails BadItem | BadSetup {
-  claim (succeeds and result is not none) == keeps_tolerance(parts, bits, lists, limit)
-  claim if fails and 1 <= parts <= min(1 << bits, 1 << 56) { not are_all_weights(parts, lists) }
-
-  codec = ProportionCodec.with_bits(parts, bits)
-  worst_within(lists, limit, weights => codec.error(weights))
 }
 
 fn header_of(codec: ProportionCodec, count: Size) -> List<u8> {

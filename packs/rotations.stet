@@ -4,13 +4,12 @@ must only panic explicitly
 
 import leb128 { encoding }
 import extra/space { Quat }
-import ../codecs/budget { Bits }
 import ../codecs/problems { BadItem, BadSetup }
 import ../codecs/rotation { RotationCodec, bits_rebuild_the_codec, is_rotation }
 import ./codes { Codes, code_in, encode_all, is_filled_out, same_codes_same_bytes, write_codes }
 import ./header { PackKind, read_number, skip_kind, write_number }
 import ./problems as pack_problems { BadIndex, BadPack }
-import ./tolerance { is_within, smallest_budget, worst_within }
+import ./tolerance { is_within, smallest_budget }
 
 // An opened pack. It keeps a copy of the bytes, and decodes an item when that's asked for.
 pub type RotationPack { codec: RotationCodec, codes: Codes }
@@ -40,7 +39,13 @@ pub fn RotationPack.write_within(rotations: [Quat<F64>], radians: F64) -> List<u
     }
   }
 
-  bits = smallest_budget(6, radians, (budget, limit) => worst_at(budget, rotations, limit))
+  bits = smallest_budget(
+    rotations,
+    radians,
+    6,
+    budget => RotationCodec.with_bits(budget),
+    (codec, rotation) => codec.error(rotation),
+  )
   RotationPack.write(RotationCodec.with_bits(bits), rotations)
 }
 
@@ -152,16 +157,6 @@ pub proof fn bytes_survive(bytes: [u8], again: [u8], rotations: [Quat<F64>]) {
   spec opened = RotationPack.open(bytes)
   spec body = again[header_for(opened.codec, opened.count()).size..]
   same_codes_same_bytes(body, opened.codes.bytes, opened.count(), opened.codec.bits())
-}
-
-fn worst_at(bits: Bits, rotations: [Quat<F64>], limit: F64) -> F64? fails BadItem | BadSetup {
-  claim (succeeds and result is not none) == keeps_tolerance(bits, rotations, limit)
-  claim if fails and bits >= 6 {
-    any rotation in rotations { not is_rotation(rotation) }
-  }
-
-  codec = RotationCodec.with_bits(bits)
-  worst_within(rotations, limit, rotation => codec.error(rotation))
 }
 
 fn header_of(codec: RotationCodec, count: Size) -> List<u8> {

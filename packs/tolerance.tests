@@ -6,7 +6,7 @@ import ../codecs/proportion { ProportionCodec }
 import ../codecs/rotation { RotationCodec }
 
 // Counts the errors that a search works out, as a number of reports on the whole list.
-fn reports_taken<Item, Codec>(
+fn reports_taken<Item, Codec: Owned>(
   items: [Item],
   tolerance: F64,
   fewest_bits: Bits,
@@ -14,12 +14,9 @@ fn reports_taken<Item, Codec>(
   error_of: fn(Codec, Item) -> F64 fails BadValue,
 ) -> F64 {
   var errors = 0
-  _ = smallest_budget(fewest_bits, tolerance, (bits, limit) => {
-    codec = codec_for(bits)
-    worst_within(items, limit, item => {
-      errors += 1
-      error_of(codec, item)
-    })
+  _ = smallest_budget(items, tolerance, fewest_bits, codec_for, (codec, item) => {
+    errors += 1
+    error_of(codec, item)
   }) catch BadSetup.tolerance_too_fine(_) {
     0
   }

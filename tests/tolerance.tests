@@ -162,6 +162,40 @@ test "lists get the first budget whose report is within the tolerance" (
   )
 }
 
+// The list is long enough for the search to note several items in a pass, and to run out of room.
+fn shuffled_directions(edit rng: random.Rng) -> List<Vec3<F64>> {
+  var directions = List.filled(200, vec3(F64(rng.below(2)), 0.0, 1.0))
+  for at in 0..rng.below(9) {
+    directions[at] = vec3(random_part(edit rng), -random_part(edit rng), random_part(edit rng))
+  }
+
+  rng.shuffle(edit directions)
+  directions
+}
+
+test "a mostly plain list agrees with the reports, whatever its order" (seed: u32) {
+  var rng = random.new(seed)
+  directions = shuffled_directions(edit rng)
+  codecs = List.filled_by(62, at => DirectionCodec.with_bits(3 + at))
+  check_against_reports(
+    codecs.map(codec => codec.report(directions).worst_error),
+    edit rng,
+    at => DirectionPack.write(codecs[at], directions),
+    radians => DirectionPack.write_within(directions, radians),
+  )
+}
+
+test "the first bad item is named, wherever the detailed ones lie" (seed: u32) {
+  var rng = random.new(seed)
+  var directions = shuffled_directions(edit rng)
+  bad = List.filled_by(3, _ => rng.below(directions.size))
+  for at in bad { directions[at] = vec3(0.0, 0.0, 0.0) }
+
+  tolerance = each(-1.0, 0.0, 1e-5, 0.1, F64.infinity())
+  expect DirectionPack.write_within(directions, tolerance) fails BadItem { index, .. }
+    and index == bad.min()
+}
+
 test "what's read from the pack is within the tolerance" (seed: u32) {
   var rng = random.new(seed)
   tolerance = F64(10).pow(-5.0 * rng.float())
