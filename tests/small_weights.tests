@@ -201,6 +201,30 @@ test "a tolerance of the whole still gets a unit for each part, or is refused" {
   expect keeping_within(35, 1.0) fails :tolerance_too_fine(_)
 }
 
+test "a loose tolerance gets the fewest bits that have a unit for each part" {
+  (parts, bits, total) = each((2, 2, 3), (4, 6, 5), (34, 64, 34))
+  codec = keeping_within(parts, each(2.0, F64.infinity()))
+  expect codec.bits() == bits and codec.total() == total
+
+  four = keeping_within(4, 2.0)
+  expect four.decode(four.encode([1.0, 1.0, 1.0, 1.0])) == [2, 1, 1, 1]
+}
+
+test "over 34 parts, every tolerance needs too many bits" {
+  tolerance = each(0.5, 1.0000000000000155, 2.0, -1.0, F64.nan())
+  expect keeping_within(each(35, 256, 1 << 56), tolerance) fails :too_many_bits
+  expect keeping_within(each(0, (1 << 56) + 1), tolerance) fails :bad_part_count
+  expect keeping_within(34, 0.5) fails :tolerance_too_fine(offered)
+    and offered == 0.9705882352941327
+}
+
+test "a budget, or an ordinary codec's tolerance, can still give fewer units than parts" {
+  expect ProportionCodec.with_bits(35, 64, keep_small_weights: true).total() == 33
+
+  ordinary = ProportionCodec.with_tolerance(35, 2.0)
+  expect ordinary.bits() == 6 and ordinary.total() == 1
+}
+
 test "a tolerance that 64 bits can't keep is refused" {
   finest = ProportionCodec.with_bits(8, 64, keep_small_weights: true).max_error()
   too_fine = each(finest * 0.99, 0.0, -1.0, F64.nan())
