@@ -69,6 +69,13 @@ pub fn ProportionCodec.with_tolerance(
     }
   }
 
+  // It never refuses a list for having too many weights to keep.
+  claim if succeeds {
+    every weights: List<F64> {
+      if weights.size == parts and are_weights(weights) { result.accepts(weights) }
+    }
+  }
+
   part_count = Parts.of(parts) else fail :bad_part_count
   for bits in bits_for(u64(part_count))..=max_bits {
     total = largest_total(part_count, bits)
