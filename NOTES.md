@@ -27,6 +27,7 @@
 11. If I ask to keep small weights, no weight above zero comes back as zero, and no zero comes back
     as anything else.
 12. If I don't ask, every code is as it was.
+13. A codec that's made from a tolerance never refuses a list for having too many weights to keep.
 
 ## Other rules
 - The numbering of codes, the grid that each budget gets and the bytes of a pack are a saved format,
@@ -44,6 +45,7 @@
   machine, and mustn't change.
 - A decoded quaternion is the form whose largest component is positive (the first, in a tie).
 - `with_tolerance` refuses a tolerance that 64 bits can't keep, and gives the finest that they can.
+  If they can't give a unit to each part whose weight is to be kept, it offers none.
 - For proportions, `max_error()` adds 4.4e-16 for each part, so that it still holds once shares are
   divided into floats. So `with_tolerance` refuses 0 even for one part.
 - A list is only refused for having too many weights to keep if nothing else is wrong with it.

@@ -93,8 +93,9 @@ first part where they differ. So a list that loses no weight gets its ordinary c
   about (parts - 1) / total, or 1 if that's less. `error` and `report` measure the shares that a
   list really gets.
 - **So a tolerance usually takes more bits.** Four parts within 0.01 take 23, and not 17. A
-  tolerance of 1 or less gets a unit for every part, or is refused. A budget gives the same total
-  either way.
+  budget gives the same total either way.
+- **A tolerance always gets a unit for every part,** however loose it is, so its codec never has too
+  many weights to keep. Over 34 parts, every tolerance is refused with `BadSetup.too_many_bits`.
 - **A code decodes the same way with either codec.** A pack's bytes don't record the choice, so it
   opens with the ordinary codec of the same parts and total. `write_within` never keeps small
   weights.
@@ -209,7 +210,8 @@ back within a tolerance.**
 - A code fits in the budget that was given to `with_bits`. The next finer grid wouldn't, unless the
   total is already 2^53.
 - `with_tolerance` gives a codec whose `max_error()` is within the tolerance, if any budget has one.
-  It uses no more bits than the smallest such budget.
+  It uses no more bits than the smallest such budget. If small weights are kept, only the budgets
+  with a unit for every part count.
 - A `report` gives the largest `error` of any item, and names the first item with that error.
 
 **Directions and rotations**
@@ -229,6 +231,7 @@ back within a tolerance.**
 - Of the sharings that keep every weight, such a codec picks the one with the least sum of squared
   differences. A tie goes to the larger share at the first part where they differ.
 - A list that loses no weight with the ordinary codec gets the same code with both.
+- A codec from `with_tolerance` never refuses a list for having too many weights to keep.
 - Whole shares come back unchanged from `encode_shares` and `decode`, and no two codes decode to the
   same shares.
 

@@ -54,7 +54,8 @@ pub fn ProportionCodec.with_total(
 }
 
 // Returns the codec with the fewest bits whose `max_error` is within a fraction of the whole, such
-// as 0.01 for one percentage point. Keeping small weights usually takes more bits.
+// as 0.01 for one percentage point. Keeping small weights usually takes more bits, and always gets
+// a unit for each part, which 64 bits allow for up to 34 parts.
 pub fn ProportionCodec.with_tolerance(
   parts: Int,
   fraction: F64,
@@ -64,7 +65,8 @@ pub fn ProportionCodec.with_tolerance(
   claim if succeeds { result.keeps_small_weights() == keep_small_weights }
   claim every bits in 0..=max_bits {
     if ProportionCodec.with_bits(parts, bits, keep_small_weights) returns codec
-        and codec.max_error() <= fraction {
+        and codec.max_error() <= fraction
+        and (not keep_small_weights or codec.total() >= parts) {
       succeeds and result.bits() <= bits
     }
   }
@@ -77,15 +79,17 @@ pub fn ProportionCodec.with_tolerance(
   }
 
   part_count = Parts.of(parts) else fail :bad_part_count
+  least_total = if keep_small_weights { part_count } else { 1 }
   for bits in bits_for(u64(part_count))..=max_bits {
     total = largest_total(part_count, bits)
-    if error_bound(part_count, total, keep_small_weights) <= fraction {
+    if total >= least_total and error_bound(part_count, total, keep_small_weights) <= fraction {
       return ProportionCodec.with_total(parts, total, keep_small_weights)
     }
   }
 
-  finest = error_bound(part_count, largest_total(part_count, max_bits), keep_small_weights)
-  fail :tolerance_too_fine(finest)
+  finest_total = largest_total(part_count, max_bits)
+  if finest_total < least_total { fail :too_many_bits }
+  fail :tolerance_too_fine(error_bound(part_count, finest_total, keep_small_weights))
 }
 
 // The length of each list.
@@ -255,8 +259,7 @@ fn largest_total(parts: Parts, bits: Bits) -> Total {
 
 // The worst case is one spare unit that every part has an equal right to. If small weights are
 // kept, it's one part that pays a unit for each of the others. A total that's too small for that
-// gets a bound of the whole, so that a codec can't meet a tolerance just by refusing most lists.
-// The last term allows for rounding.
+// gets a bound of the whole. The last term allows for rounding.
 fn error_bound(parts: Parts, total: Total, keep_small_weights: Bool) -> F64 {
   units_off = if keep_small_weights { F64(min(parts - 1, total)) } else { 1.0 - 1.0 / F64(parts) }
   units_off / F64(total) + F64(parts) * 2.0 * F64.epsilon()

@@ -198,7 +198,13 @@ test "a tolerance is kept on the worst list, with no bit to spare" (seed: u32) {
 test "a tolerance of the whole still gets a unit for each part, or is refused" {
   parts = each(1..=34)
   expect keeping_within(parts, 1.0).total() >= parts
-  expect keeping_within(35, 1.0) fails :tolerance_too_fine(_)
+  expect keeping_within(35, 1.0) fails :too_many_bits
+}
+
+test "a tolerance over the whole spends no bit beyond a unit for each part" {
+  parts = each(2..=34)
+  codec = keeping_within(parts, 2.0)
+  expect ProportionCodec.with_bits(parts, codec.bits() - 1).total() < parts <= codec.total()
 }
 
 test "a loose tolerance gets the fewest bits that have a unit for each part" {
