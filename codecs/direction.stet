@@ -106,6 +106,8 @@ pub fn DirectionCodec.decode_lossy(self, code: u64) -> Vec3<F64> {
 
 // Returns the angle, in radians, between a direction and what its code decodes to.
 pub fn DirectionCodec.error(self, direction: Vec3<F64>) -> F64 fails BadValue {
+  claim if succeeds and @decode(@encode(direction)) == direction { result == 0.0 }
+
   decoded = unit_vector(octahedron.point_at(@encode(direction), @radius))
   angle_between(rescaled(direction), decoded)
 }

@@ -114,6 +114,8 @@ pub fn RotationCodec.decode_lossy(self, code: u64) -> Quat<F64> {
 
 // Returns the angle, in radians, of the turn between a rotation and what its code decodes to.
 pub fn RotationCodec.error(self, rotation: Quat<F64>) -> F64 fails BadValue {
+  claim if succeeds and is_either_form(@decode(@encode(rotation)), rotation) { result == 0.0 }
+
   decoded = unit_quaternion(hypercube.point_at(@encode(rotation), @radius))
   [x, y, z, w] = rescaled(rotation).inverse().times(decoded).parts
   2.0 * (x * x + y * y + z * z).sqrt().atan2(w.abs())
@@ -144,6 +146,11 @@ pub spec fn is_rotation(q: Quat<F64>) -> Bool {
 
 pub spec fn is_identity(q: Quat<F64>) -> Bool {
   q.parts[0] == 0.0 and q.parts[1] == 0.0 and q.parts[2] == 0.0
+}
+
+pub spec fn is_either_form(a: Quat<F64>, b: Quat<F64>) -> Bool {
+  [x, y, z, w] = b.parts
+  a.parts == [x, y, z, w] or a.parts == [-x, -y, -z, -w]
 }
 
 pub spec fn is_unit(q: Quat<F64>) -> Bool {
