@@ -28,6 +28,7 @@
     as anything else.
 12. If I don't ask, every code is as it was.
 13. A codec that's made from a tolerance never refuses a list for having too many weights to keep.
+14. Directions or rotations that I read from a pack can be packed again within 0, in no more bits.
 
 ## Other rules
 - The numbering of codes, the grid that each budget gets and the bytes of a pack are a saved format,

@@ -49,7 +49,9 @@ whole shares that already add up. Divide a share by `total()` to get a fraction.
 round to a share of zero, unless you [ask to keep it](#keeping-small-weights).
 
 An error is an angle in radians: between two directions, or of the turn between two rotations. For
-proportions, it's how far off the worst part is, as a fraction of the whole.
+proportions, it's how far off the worst part is, as a fraction of the whole. A direction or a
+rotation that comes back with the same components has an error of exactly 0, as does a rotation with
+every sign turned. So those that you read from a pack can be packed again within 0, in no more bits.
 
 `encode` refuses a value that is all zeros or isn't finite, and proportions that are negative or of
 the wrong length. A code doesn't say which codec wrote it, so use a pack, or keep `bits()` with your
@@ -218,6 +220,8 @@ back within a tolerance.**
 - A vector of any length along an axis comes back as exactly that axis. The identity rotation comes
   back exactly too.
 - q and -q get the same code.
+- A value that comes back with the same components, or a rotation with every sign turned, has an
+  `error` of 0. 0 and -0 count as the same.
 - A value comes back as the closest corner of the grid cell that it lands in, up to float rounding:
   another corner's squared distance may be less by 1e-11 of a squared grid step. The proof doesn't
   cover the rounding in scaling the value onto the grid.
@@ -259,7 +263,8 @@ back within a tolerance.**
 - If two codes are equally close to a direction or a rotation, `encode` picks the one that NOTES.md
   says. That's proved of the search among a cell's corners, but not of the code that calls it.
 - Passing a decoded value to `encode` gives its code again. So writing an opened pack's `values()`
-  gives its bytes again, if it has no spare code.
+  gives its bytes again, if it has no spare code, and directions and rotations pack again within 0,
+  in no more bits.
 - No error is above `max_error()`, which is what keeps a tolerance. This is tried at every budget
   from 6 bits up, on random values and where the grid is coarsest, and more lightly below that.
   Codecs that keep small weights are tried from 6 bits up, on random lists and on their worst ones.

@@ -109,6 +109,9 @@ pub fn DirectionCodec.error(self, direction: Vec3<F64>) -> F64 fails BadValue {
   claim if succeeds and @decode(@encode(direction)) == direction { result == 0.0 }
 
   decoded = unit_vector(octahedron.point_at(@encode(direction), @radius))
+
+  // Rounding could find an angle between a direction and itself.
+  if decoded == direction { return 0.0 }
   angle_between(rescaled(direction), decoded)
 }
 

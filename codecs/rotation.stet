@@ -117,6 +117,9 @@ pub fn RotationCodec.error(self, rotation: Quat<F64>) -> F64 fails BadValue {
   claim if succeeds and is_either_form(@decode(@encode(rotation)), rotation) { result == 0.0 }
 
   decoded = unit_quaternion(hypercube.point_at(@encode(rotation), @radius))
+
+  // Rounding could find a turn between a rotation and itself.
+  if decoded == rotation or decoded == negated(rotation) { return 0.0 }
   [x, y, z, w] = rescaled(rotation).inverse().times(decoded).parts
   2.0 * (x * x + y * y + z * z).sqrt().atan2(w.abs())
 }
@@ -297,6 +300,11 @@ fn rescaled(q: Quat<F64>) -> Quat<F64> {
   [x, y, z, w] = q.parts
   largest = max(max(x.abs(), y.abs()), max(z.abs(), w.abs()))
   Quat { parts: [x / largest, y / largest, z / largest, w / largest] }
+}
+
+fn negated(q: Quat<F64>) -> Quat<F64> {
+  [x, y, z, w] = q.parts
+  Quat { parts: [-x, -y, -z, -w] }
 }
 
 fn with_sign(size: Size, sign: F64) -> Int {
