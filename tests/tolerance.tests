@@ -3,18 +3,12 @@ import packed_units { ProportionCodec, ProportionPack, RotationCodec, RotationPa
 import random
 import vectors { Vec3, vec3 }
 import extra/space { Quat, angle_between }
-import ./pack_helpers { hex }
+import ./pack_helpers { hex, offer_of }
 
 type PartCount = Int where 1 <= it <= 5
 
 fn width_within(directions: [Vec3<F64>], radians: F64) -> Int {
   DirectionPack.open(DirectionPack.write_within(directions, radians)).codec().bits()
-}
-
-// The tolerance that a call offers, if it refuses the one that it was given.
-fn offer_of(write: fn() -> List<u8> fails BadItem | BadSetup) -> F64? {
-  _ = write() catch BadSetup.tolerance_too_fine(offered) { return offered }
-  none
 }
 
 test "a box's normals take 3 bits, with no error at all" {

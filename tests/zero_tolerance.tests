@@ -1,10 +1,12 @@
 // What does and doesn't have an error of exactly 0.
 
 import arrays
-import packed_units { DirectionCodec, DirectionPack, RotationCodec, RotationPack }
+import packed_units { BadSetup, DirectionCodec, DirectionPack, RotationCodec, RotationPack }
+import packed_units { ProportionPack }
 import random
+import vectors { vec3 }
 import extra/space { Quat }
-import ./pack_helpers { hex }
+import ./pack_helpers { hex, offer_of }
 
 fn scaled(q: Quat<F64>, by: F64) -> Quat<F64> {
   Quat { parts: arrays.map(q.parts, part => part * by) }
@@ -46,4 +48,31 @@ test "rotations from any pack are packed again within 0, in no more bits" (seed:
   // Subtracting turns every sign but that of a zero.
   turned = rotations.map(q => Quat { parts: arrays.map(q.parts, part => 0.0 - part) })
   expect codec.report(turned + turned.map(q => scaled(q, -1.0))).worst_error == 0.0
+}
+
+test "a direction that loses a tiny component is refused within 0" {
+  tilted = [vec3(1.0, 1e-200, 0.0)]
+  expect offer_of(() => DirectionPack.write_within(tilted, 0.0)) is some(offer)
+    and offer.is_near(1e-200, 1e-214)
+  expect offer_of(() => DirectionPack.write_within([vec3(1e308, 5e-324, 0.0)], 0.0)) == 5e-324
+  expect DirectionPack.write_within(tilted, 1e-199) == hex("01 03 01 02")
+  expect DirectionPack.write_within([vec3(1.0, -0.0, 0.0)], 0.0) == hex("01 03 01 02")
+}
+
+test "a rotation that loses a tiny component is refused within 0" {
+  turned = [Quat { parts: [1e-200, 0.0, 0.0, 1.0] }]
+  expect offer_of(() => RotationPack.write_within(turned, 0.0)) is some(offer)
+    and offer.is_near(2e-200, 1e-214)
+  expect RotationCodec.with_bits(32).error(Quat { parts: [5e-324, 0.0, 0.0, 1.0] }) == 1e-323
+  expect RotationCodec.with_bits(32).error(Quat { parts: [5e-324, 0.0, 0.0, 1e308] }) == 5e-324
+}
+
+test "a list that loses a tiny weight is refused within 0" {
+  expect offer_of(() => ProportionPack.write_within(2, [[1e308, 5e-324]], 0.0)) == 5e-324
+}
+
+test "rounding decides whether any other value is within 0" {
+  directions = [vec3(1.0, 2.0, 3.0)]
+  expect DirectionPack.write_within(directions, 0.0) fails BadSetup.tolerance_too_fine(_)
+  expect DirectionPack.write_within(directions, 1e-15) succeeds
 }
