@@ -107,6 +107,7 @@ pub fn DirectionCodec.decode_lossy(self, code: u64) -> Vec3<F64> {
 // Returns the angle, in radians, between a direction and what its code decodes to.
 pub fn DirectionCodec.error(self, direction: Vec3<F64>) -> F64 fails BadValue {
   claim if succeeds and @decode(@encode(direction)) == direction { result == 0.0 }
+  claim if succeeds and loses_a_component(direction, @decode(@encode(direction))) { result > 0.0 }
 
   decoded = unit_vector(octahedron.point_at(@encode(direction), @radius))
 
@@ -147,6 +148,10 @@ pub spec fn vertex_of(v: Vec3<F64>, radius: Radius) -> Point {
     y: if v.y == 0.0 { 0 } else { radius },
     z: if v.z == 0.0 { 0 } else { radius },
   }
+}
+
+pub spec fn loses_a_component(v: Vec3<F64>, back: Vec3<F64>) -> Bool {
+  (v.x != 0.0 and back.x == 0.0) or (v.y != 0.0 and back.y == 0.0) or (v.z != 0.0 and back.z == 0.0)
 }
 
 pub spec fn is_unit(v: Vec3<F64>) -> Bool {

@@ -186,6 +186,10 @@ pub fn ProportionCodec.decode_lossy(self, code: u64) -> List<Int> {
 // Returns how far off the worst part comes back, as a fraction of the whole.
 pub fn ProportionCodec.error(self, weights: [F64]) -> F64 fails BadValue {
   claim never panics
+  claim if succeeds {
+    decoded = @decode(@encode(weights))
+    every at, weight in weights { if weight != 0.0 and decoded[at] == 0 { result > 0.0 } }
+  }
 
   shares = @simplex.shares_at(@encode(weights))
   worst_gap(shares, exact_weights(weights), @simplex.total)

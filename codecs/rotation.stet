@@ -115,6 +115,7 @@ pub fn RotationCodec.decode_lossy(self, code: u64) -> Quat<F64> {
 // Returns the angle, in radians, of the turn between a rotation and what its code decodes to.
 pub fn RotationCodec.error(self, rotation: Quat<F64>) -> F64 fails BadValue {
   claim if succeeds and is_either_form(@decode(@encode(rotation)), rotation) { result == 0.0 }
+  claim if succeeds and loses_a_component(rotation, @decode(@encode(rotation))) { result > 0.0 }
 
   decoded = unit_quaternion(hypercube.point_at(@encode(rotation), @radius))
 
@@ -154,6 +155,10 @@ pub spec fn is_identity(q: Quat<F64>) -> Bool {
 pub spec fn is_either_form(a: Quat<F64>, b: Quat<F64>) -> Bool {
   [x, y, z, w] = b.parts
   a.parts == [x, y, z, w] or a.parts == [-x, -y, -z, -w]
+}
+
+pub spec fn loses_a_component(q: Quat<F64>, back: Quat<F64>) -> Bool {
+  any at in 0..4 { q.parts[at] != 0.0 and back.parts[at] == 0.0 }
 }
 
 pub spec fn is_unit(q: Quat<F64>) -> Bool {

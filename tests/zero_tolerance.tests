@@ -1,8 +1,9 @@
 // What does and doesn't have an error of exactly 0.
 
 import arrays
+import big { Integer }
 import packed_units { BadSetup, DirectionCodec, DirectionPack, RotationCodec, RotationPack }
-import packed_units { ProportionPack }
+import packed_units { ProportionCodec, ProportionPack }
 import random
 import vectors { vec3 }
 import extra/space { Quat }
@@ -75,4 +76,71 @@ test "rounding decides whether any other value is within 0" {
   directions = [vec3(1.0, 2.0, 3.0)]
   expect DirectionPack.write_within(directions, 0.0) fails BadSetup.tolerance_too_fine(_)
   expect DirectionPack.write_within(directions, 1e-15) succeeds
+}
+
+// A float as a whole number. Every float is scaled by the same power of two.
+fn exact(x: F64) -> Integer {
+  (fraction, exponent) = x.frexp()
+  Integer.from_int(Int(fraction.ldexp(53))).shl(exponent + 1074)
+}
+
+fn exact_dot(a: [F64], b: [F64]) -> Integer {
+  var sum = Integer.from_int(0)
+  for at, part in a { sum = sum.add(exact(part).mul(exact(b[at]))) }
+  sum
+}
+
+// The angle between the lines along two vectors. Its squared sine is worked out exactly.
+fn true_angle(a: [F64], b: [F64]) -> F64 {
+  (below, dot) = (exact_dot(a, a).mul(exact_dot(b, b)), exact_dot(a, b))
+  above = below.sub(dot.mul(dot))
+  shift = (below.magnitude.bit_length() - above.magnitude.bit_length()) / 2
+  squared_sine = above.shl(2 * shift).divide_to_float(below) else panic("neither vector is zero")
+  squared_sine.sqrt().ldexp(-shift).asin()
+}
+
+// Gives a decoded value any length, and one of its zeros a size that even the finest grid loses.
+fn with_a_speck(decoded: [F64], at: Size, edit rng: random.Rng) -> List<F64> {
+  exponent = if rng.chance(0.5) { 0 } else { rng.between(-1000, 1022) }
+  length = [1.0, -1.0, 1.0 + rng.float()][rng.below(3)].ldexp(exponent)
+  var parts = decoded.map(part => part * length)
+  speck_exponent = max(exponent - 35 - rng.below(1 << rng.between(5, 11)), -1074)
+  parts[at] = (1.0 + rng.float()).ldexp(speck_exponent).copysign(rng.normal())
+  parts
+}
+
+// Among the smallest floats, the step from one to the next is more than a hundredth.
+fn is_about(error: F64, truth: F64) -> Bool {
+  error > 0.0 and error.is_near(truth, truth / 100.0 + 5e-324)
+}
+
+test "a direction's lost component gives an error of about the true angle" (seed: u32) {
+  var rng = random.new(seed)
+  (codec, lost) = (DirectionCodec.with_bits(3 + rng.below(62)), each(0..3))
+  flat = List.filled_by(3, at => if at == lost { 0.0 } else { rng.normal() })
+  on_grid = codec.decode(codec.encode(vec3(flat[0], flat[1], flat[2])))
+  parts = with_a_speck([on_grid.x, on_grid.y, on_grid.z], lost, edit rng)
+
+  direction = vec3(parts[0], parts[1], parts[2])
+  back = codec.decode(codec.encode(direction))
+  expect is_about(codec.error(direction), true_angle(parts, [back.x, back.y, back.z]))
+}
+
+test "a rotation's lost component gives an error of about the true turn" (seed: u32) {
+  var rng = random.new(seed)
+  (codec, lost) = (RotationCodec.with_bits(6 + rng.below(59)), each(0..4))
+  var flat = [rng.normal(), rng.normal(), rng.normal(), rng.normal()]
+  flat[lost] = 0.0
+  parts = with_a_speck(codec.decode(codec.encode(Quat { parts: flat })).parts, lost, edit rng)
+
+  rotation = Quat { parts: [parts[0], parts[1], parts[2], parts[3]] }
+  back = codec.decode(codec.encode(rotation))
+  expect is_about(codec.error(rotation), 2.0 * true_angle(parts, back.parts))
+}
+
+test "a lost weight gives an error of about its fraction of the whole" (seed: u32) {
+  var rng = random.new(seed)
+  weights = with_a_speck([1.0, 0.0], 1, edit rng).map(weight => weight.abs())
+  error = ProportionCodec.with_bits(2, 1 + rng.below(32)).error(weights)
+  expect is_about(error, weights[1] / weights[0])
 }
