@@ -53,6 +53,10 @@ proportions, it's how far off the worst part is, as a fraction of the whole. A d
 rotation that comes back with the same components has an error of exactly 0, as does a rotation with
 every sign turned. So those that you read from a pack can be packed again within 0, in no more bits.
 
+If a component or a weight that isn't zero comes back as zero, the error is above 0, and about its
+true size. If that's too small for a float, it's 5e-324. **Rounding still decides whether any other
+value is within 0,** so the direction (1, 2, 3) needs a tolerance such as 1e-15.
+
 `encode` refuses a value that is all zeros or isn't finite, and proportions that are negative or of
 the wrong length. A code doesn't say which codec wrote it, so use a pack, or keep `bits()` with your
 data, or for proportions `parts()` and `total()`.
@@ -214,6 +218,7 @@ back within a tolerance.**
 - `with_tolerance` gives a codec whose `max_error()` is within the tolerance, if any budget has one.
   It uses no more bits than the smallest such budget. If small weights are kept, only the budgets
   with a unit for every part count.
+- If a component or a weight that isn't zero comes back as zero, its value's `error` is above 0.
 - A `report` gives the largest `error` of any item, and names the first item with that error.
 
 **Directions and rotations**
@@ -269,8 +274,9 @@ back within a tolerance.**
   from 6 bits up, on random values and where the grid is coarsest, and more lightly below that.
   Codecs that keep small weights are tried from 6 bits up, on random lists and on their worst ones.
 - `error` is the angle or the fraction that's described above, and is never a NaN, which a report
-  couldn't rank. An angle is right to within 1e-14. A fraction is the nearest float, though below
-  1e-307 it can be the next one.
+  couldn't rank. An angle is right to within 1e-14, and if a component is lost, to within a
+  hundredth of itself plus 5e-324. A fraction is the nearest float, though below 1e-307 it can be
+  the next one.
 - `decode_lossy` agrees with `decode` on the codes that are in use.
 - A refusal gives the right reason, as does a pack's, and a refused tolerance gives the finest one
   on offer.

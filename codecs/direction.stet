@@ -12,6 +12,7 @@ import ./budget { Bits, bits_for, check_budget, max_bits }
 import ./problems { BadItem, BadSetup, BadValue, UnusedCode }
 import ./proofs/estimates { normalizes_exactly, is_about, order_is_kept }
 import ./report { Report, is_report_on, measure }
+import ./small_angles { allowing_for_loss }
 
 pub type DirectionCodec { radius: Radius }
   // No finer grid has codes of the same width, so the width says which codec this is.
@@ -113,7 +114,8 @@ pub fn DirectionCodec.error(self, direction: Vec3<F64>) -> F64 fails BadValue {
 
   // Rounding could find an angle between a direction and itself.
   if decoded == direction { return 0.0 }
-  angle_between(rescaled(direction), decoded)
+  angle = angle_between(rescaled(direction), decoded)
+  allowing_for_loss(angle, padded(direction), padded(decoded), factor: 1.0)
 }
 
 // Finds the direction with the largest `error`.
@@ -267,6 +269,8 @@ fn rescaled(v: Vec3<F64>) -> Vec3<F64> {
   largest = max(v.x.abs(), max(v.y.abs(), v.z.abs()))
   v.map(part => part / largest)
 }
+
+fn padded(v: Vec3<F64>) -> [F64; 4] { [v.x, v.y, v.z, 0.0] }
 
 // Scales a direction with no negative component onto the octahedron, and tests the corners of the
 // cell that it lands in.

@@ -186,10 +186,6 @@ pub fn ProportionCodec.decode_lossy(self, code: u64) -> List<Int> {
 // Returns how far off the worst part comes back, as a fraction of the whole.
 pub fn ProportionCodec.error(self, weights: [F64]) -> F64 fails BadValue {
   claim never panics
-  claim if succeeds {
-    decoded = @decode(@encode(weights))
-    every at, weight in weights { if weight != 0.0 and decoded[at] == 0 { result > 0.0 } }
-  }
 
   shares = @simplex.shares_at(@encode(weights))
   worst_gap(shares, exact_weights(weights), @simplex.total)
@@ -248,6 +244,15 @@ pub proof fn codes_agree(keeper: ProportionCodec, ordinary: ProportionCodec, wei
   claim if ordinary.encode(weights) returns code and keeps_weights(ordinary.decode(code), weights) {
     keeper.encode(weights) returns same and same == code
   }
+}
+
+// A weight that comes back as zero never has an error of 0.
+pub proof fn lost_weights_show(codec: ProportionCodec, weights: [F64], at: Size) {
+  require at < weights.size, weights[at] != 0.0
+  require codec.encode(weights) returns code
+    and codec.decode(code) returns shares
+    and shares[at] == 0
+  claim if codec.error(weights) returns error { error > 0.0 }
 }
 
 fn largest_total(parts: Parts, bits: Bits) -> Total {

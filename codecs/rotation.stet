@@ -16,6 +16,7 @@ import ./budget { Bits, bits_for, check_budget, max_bits }
 import ./problems { BadItem, BadSetup, BadValue, UnusedCode }
 import ./proofs/estimates { normalizes_exactly, is_about, order_is_kept }
 import ./report { Report, is_report_on, measure }
+import ./small_angles { allowing_for_loss }
 
 pub type RotationCodec { radius: Radius }
   // No finer grid has codes of the same width, so the width says which codec this is.
@@ -122,7 +123,8 @@ pub fn RotationCodec.error(self, rotation: Quat<F64>) -> F64 fails BadValue {
   // Rounding could find a turn between a rotation and itself.
   if decoded == rotation or decoded == negated(rotation) { return 0.0 }
   [x, y, z, w] = rescaled(rotation).inverse().times(decoded).parts
-  2.0 * (x * x + y * y + z * z).sqrt().atan2(w.abs())
+  turn = 2.0 * (x * x + y * y + z * z).sqrt().atan2(w.abs())
+  allowing_for_loss(turn, rotation.parts, decoded.parts, factor: 2.0)
 }
 
 // Finds the rotation with the largest `error`.

@@ -138,13 +138,17 @@ pub fn worst_gap(shares: [Int], weights: [Integer], total: Total) -> F64 {
 fn ratio_of(above: Nat, below: Nat) -> F64 {
   proved require below.value() > 0
   claim never panics
+  claim if above.value() > 0 { result > 0.0 }
 
   // The quotient gets over 60 bits. Its last marks a remainder, so that it can't pass for a tie.
   (up, down) = (below.bit_length() + 62, above.bit_length())
   proof quotient_fits(above.value(), below.value(), down, below.bit_length())
   division = above.shl(up).long_div_rem(below.shl(down)) else panic("the divisor isn't zero")
   quotient = division.quotient.to_u64() else panic("the quotient has at most 63 bits")
-  F64(quotient | u64(not division.remainder.is_zero())).ldexp(down - up)
+  ratio = F64(quotient | u64(not division.remainder.is_zero())).ldexp(down - up)
+
+  // A ratio that's too small for a float mustn't pass for 0, so it gets the smallest there is.
+  if ratio > 0.0 or above.is_zero() { ratio } else { 5e-324 }
 }
 
 fn rounded_down(weight: Integer, whole: Integer, total: Total) -> Int {

@@ -16,6 +16,11 @@ pub spec fn is_within<Item: Exact>(
   limit >= 0.0 and every item in items { error_of(item) returns error and not (error > limit) }
 }
 
+// As an `if`'s condition, `fails` also says that the call ends, which lets a proof use its claims.
+spec fn is_refused<Item: Exact>(item: Item, error_of: fn(Item) -> F64 fails BadValue) -> Bool {
+  not (if error_of(item) fails { false })
+}
+
 // Every budget is tried in turn, since a larger one can be worse for a given list.
 pub inline fn smallest_budget<Item, Codec: Owned>(
   items: [Item],
@@ -84,7 +89,7 @@ fn worst_within<Item>(
   proved require every index in suspects { index < items.size }
   claim every index in suspects { index < items.size }
   claim (succeeds and result is not none) == is_within(items, limit, error_of)
-  claim if fails BadItem { index, .. } { index < items.size and error_of(items[index]) fails }
+  claim if fails BadItem { index, .. } { index < items.size and is_refused(items[index], error_of) }
 
   var worst = try worst_suspect(items, suspects, limit, error_of)
 
@@ -94,11 +99,9 @@ fn worst_within<Item>(
   var worst_index: Size? = none
   for step in start..start + items.size {
     invariant if worst > limit { not is_within(items, limit, error_of) }
-    invariant worst >= 0.0 and every at, item in items {
-      if start <= at < step or at + items.size < step {
-        error_of(item) returns error and not (error > worst)
-      }
-    }
+    invariant worst >= 0.0
+    invariant worst > limit or is_within(items[start..min(step, items.size)], limit, error_of)
+    invariant worst > limit or is_within(items[..max(step - items.size, 0)], limit, error_of)
 
     index = if step < items.size { step } else { step - items.size }
     error = error_of(items[index]) catch problem { fail BadItem { index, problem } }
@@ -131,7 +134,7 @@ fn worst_suspect<Item>(
     not is_within(items, limit, error_of)
   }
 
-  claim if fails BadItem { index, .. } { index < items.size and error_of(items[index]) fails }
+  claim if fails BadItem { index, .. } { index < items.size and is_refused(items[index], error_of) }
 
   if not (limit >= 0.0) { return none }
 

@@ -66,6 +66,10 @@ test "a rotation that loses a tiny component is refused within 0" {
     and offer.is_near(2e-200, 1e-214)
   expect RotationCodec.with_bits(32).error(Quat { parts: [5e-324, 0.0, 0.0, 1.0] }) == 1e-323
   expect RotationCodec.with_bits(32).error(Quat { parts: [5e-324, 0.0, 0.0, 1e308] }) == 5e-324
+
+  // Rounding half of this turn, and then doubling it, would give 1e-323.
+  parts = [-3.556003556005334, -1.524001524002286, 1e-323, -1.016001016001524]
+  expect RotationCodec.with_bits(14).error(Quat { parts }) == 5e-324
 }
 
 test "a list that loses a tiny weight is refused within 0" {
@@ -90,13 +94,14 @@ fn exact_dot(a: [F64], b: [F64]) -> Integer {
   sum
 }
 
-// The angle between the lines along two vectors. Its squared sine is worked out exactly.
-fn true_angle(a: [F64], b: [F64]) -> F64 {
+// The sine of the angle between two vectors, times a factor. Its square is worked out exactly. The
+// angles here are so small that each is its own sine.
+fn true_angle(a: [F64], b: [F64], factor: F64 = 1.0) -> F64 {
   (below, dot) = (exact_dot(a, a).mul(exact_dot(b, b)), exact_dot(a, b))
   above = below.sub(dot.mul(dot))
   shift = (below.magnitude.bit_length() - above.magnitude.bit_length()) / 2
   squared_sine = above.shl(2 * shift).divide_to_float(below) else panic("neither vector is zero")
-  squared_sine.sqrt().ldexp(-shift).asin()
+  (factor * squared_sine.sqrt()).ldexp(-shift)
 }
 
 // Gives a decoded value any length, and one of its zeros a size that even the finest grid loses.
@@ -135,7 +140,7 @@ test "a rotation's lost component gives an error of about the true turn" (seed: 
 
   rotation = Quat { parts: [parts[0], parts[1], parts[2], parts[3]] }
   back = codec.decode(codec.encode(rotation))
-  expect is_about(codec.error(rotation), 2.0 * true_angle(parts, back.parts))
+  expect is_about(codec.error(rotation), true_angle(parts, back.parts, factor: 2.0))
 }
 
 test "a lost weight gives an error of about its fraction of the whole" (seed: u32) {
