@@ -1,11 +1,7 @@
 # Notes
 
 ## Open questions
-- What should a codec that keeps small weights do with a list that has more weights above zero than
-  its total? No sharing keeps them all, so for now the list is refused, to keep rule 11.
-- May a tolerance cost more bits when small weights are kept? The ticket says that only encoding
-  differs, but one part can pay a unit for each of the others, which at the ordinary total would
-  break rule 6. So for now `max_error()` is larger, and `with_tolerance` picks a total to match.
+None.
 
 ## Rules that must always hold
 1. What I decode is valid: a direction or a rotation has unit length, and proportions are whole

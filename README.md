@@ -147,6 +147,10 @@ tries each in turn, starting with the items that ruled out the earlier ones. Pac
 usually takes as long as one to three reports on the list. If most items are plain, such as
 [1, 0, 0, 0], it takes at most about five, wherever the detailed ones lie.
 
+**For proportions, `write_within` tries only each budget's largest total.** So exact shares, such as
+the percentages [34, 33, 33], are best packed with their own total: `write` holds them exactly in 13
+bits with `ProportionCodec.with_total(3, 100)`, where `write_within` refuses them within 0.
+
 Opening fails with a `BadPack`. If several of these apply, it may give any one.
 
 | Case | When |

@@ -38,6 +38,14 @@ test "proportions get the total that their lists need" {
   expect ProportionPack.open(ProportionPack.write_within(1, [[0.3]], 0.0)).values() == [[1 << 53]]
 }
 
+test "exact shares can need a total that no budget has" {
+  lists: List<List<F64>> = [[34.0, 33.0, 33.0]]
+  expect ProportionPack.write_within(3, lists, 0.0) fails BadSetup.tolerance_too_fine(_)
+
+  pack = ProportionPack.open(ProportionPack.write(ProportionCodec.with_total(3, 100), lists))
+  expect pack.codec().bits() == 13 and pack.values() == [[34, 33, 33]]
+}
+
 test "a refusal offers the smallest worst error of any budget" {
   awkward = [vec3(1.0, 1.4142135623730951, 3.141592653589793)]
   expect DirectionPack.write_within(awkward, 1e-12) fails BadSetup.tolerance_too_fine(offered)
