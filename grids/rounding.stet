@@ -84,6 +84,8 @@ pub fn round_to_shares(weights: [Weight], total: Total) -> List<Int> {
     invariant spare >= 0 and spare == total - shares.sum() and shortfalls.sum() == spare * whole
 
     neediest = find_largest(shortfalls)
+
+    // The shortfalls add up to the spare units, so the largest is above 0.
     prove shortfalls[neediest] > 0
     shares[neediest] += 1
     shortfalls[neediest] -= whole
