@@ -290,4 +290,5 @@ back within a tolerance.**
 - `write_within` agrees with a `report` at every budget, and refuses a bad item before a bad
   tolerance.
 - `write_within` works out no more errors than five reports would, on lists in which up to a
-  hundredth of the items are detailed, and the rest lie along an axis or have just one part.
+  hundredth of the items are detailed, and the rest lie along an axis or have just one weight above
+  zero.

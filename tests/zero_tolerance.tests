@@ -1,6 +1,5 @@
 // What does and doesn't have an error of exactly 0.
 
-import arrays
 import big { Integer }
 import packed_units { BadSetup, DirectionCodec, DirectionPack, RotationCodec, RotationPack }
 import packed_units { ProportionCodec, ProportionPack }
@@ -9,8 +8,9 @@ import vectors { vec3 }
 import extra/space { Quat }
 import ./pack_helpers { hex, offer_of }
 
-fn scaled(q: Quat<F64>, by: F64) -> Quat<F64> {
-  Quat { parts: arrays.map(q.parts, part => part * by) }
+fn mapped(q: Quat<F64>, change: fn(F64) -> F64) -> Quat<F64> {
+  [x, y, z, w] = q.parts
+  Quat { parts: [change(x), change(y), change(z), change(w)] }
 }
 
 test "a decoded direction has no error, and packs within 0" {
@@ -22,7 +22,8 @@ test "a decoded direction has no error, and packs within 0" {
 
 test "a decoded rotation has no error in either form, and packs within 0" {
   codec = RotationCodec.with_bits(32)
-  rotation = scaled(codec.decode(3871381735), each(1.0, -1.0))
+  sign = each(1.0, -1.0)
+  rotation = mapped(codec.decode(3871381735), part => sign * part)
   expect codec.error(rotation) == 0.0
   expect RotationPack.write_within([rotation], 0.0) == hex("02 20 01 E7 98 C0 E6")
 }
@@ -47,8 +48,8 @@ test "rotations from any pack are packed again within 0, in no more bits" (seed:
   expect RotationPack.open(RotationPack.write_within(rotations, 0.0)).codec().bits() <= codec.bits()
 
   // Subtracting turns every sign but that of a zero.
-  turned = rotations.map(q => Quat { parts: arrays.map(q.parts, part => 0.0 - part) })
-  expect codec.report(turned + turned.map(q => scaled(q, -1.0))).worst_error == 0.0
+  turned = rotations.map(q => mapped(q, part => 0.0 - part))
+  expect codec.report(turned + turned.map(q => mapped(q, part => -part))).worst_error == 0.0
 }
 
 test "a direction that loses a tiny component is refused within 0" {
