@@ -282,6 +282,11 @@ test "a report is true on the finest grid, and in a tie" {
     == Report { worst_error: 0.05, worst_index: 0 }
 }
 
+test "a report on no lists names none" {
+  expect ProportionCodec.with_bits(3, 16).report([])
+    == Report { worst_error: 0.0, worst_index: none }
+}
+
 test "a report names the list that can't be packed" {
   lists: List<List<F64>> = [[0.5, 0.5], [1.0, 0.0], [1.0]]
   expect ProportionCodec.with_bits(2, 8).report(lists) fails BadItem {

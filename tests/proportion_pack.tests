@@ -66,6 +66,7 @@ test "both ways of opening say why they refuse" {
     (hex("03 03 C8 01 02 11 23 A6 67"), BadPack.filling_not_zero),
     (hex("04 03 00"), BadPack.unknown_kind(4)),
     (hex("01 03 00"), BadPack.wrong_kind(:directions)),
+    (hex("02 06 00"), BadPack.wrong_kind(:rotations)),
     (hex("03 03 00 00"), BadPack.bad_header),
     (hex("03 00 03 00"), BadPack.bad_header),
     (hex("03 83 00 03 00"), BadPack.bad_header),

@@ -1,4 +1,4 @@
-import packed_units { BadItem, RotationCodec, UnusedCode }
+import packed_units { BadItem, RotationCodec, Report, UnusedCode }
 import random
 import extra/space { Quat }
 
@@ -191,6 +191,15 @@ test "a report finds the worst rotation" (bits: Budget, seed: u32) {
   report = codec.report(items)
   expect errors.all(error => error <= report.worst_error + 1e-14)
   expect report.worst_index is some(at) and errors[at].is_near(report.worst_error, 1e-14)
+}
+
+test "a report on no rotations names none, and one on both forms names the first" {
+  codec = RotationCodec.with_bits(6)
+  expect codec.report([]) == Report { worst_error: 0.0, worst_index: none }
+
+  items = [Quat<F64>.identity(), quat(1.0, 0.0, 0.0, 4.0), quat(-1.0, 0.0, 0.0, -4.0)]
+  report = codec.report(items)
+  expect report.worst_index == 1 and report.worst_error.is_near(0.489957, 5e-7)
 }
 
 test "a report names the item that can't be packed" {

@@ -60,14 +60,17 @@ test "both ways of opening say why they refuse" {
     ("", BadPack.too_few_bytes),
     ("02 06", BadPack.too_few_bytes),
     ("02 06 03 A7 A6", BadPack.too_few_bytes),
+    ("02 06 80 80 80 80 80 80 80 80 01", BadPack.too_few_bytes),
     ("02 06 03 A7 A6 01 00", BadPack.too_many_bytes),
     ("02 06 03 A7 A6 05", BadPack.filling_not_zero),
     ("04 03 00", BadPack.unknown_kind(4)),
     ("01 03 00", BadPack.wrong_kind(:directions)),
+    ("03 01 01 00", BadPack.wrong_kind(:proportions)),
     ("02 05 00", BadPack.bad_header),
     ("02 08 00", BadPack.bad_header),
     ("02 41 00", BadPack.bad_header),
     ("02 06 80 00", BadPack.bad_header),
+    ("02 06 81 80 80 80 80 80 80 80 01", BadPack.bad_header),
   )
 
   expect RotationPack.open(hex(text)) fails refusal and refusal == reason

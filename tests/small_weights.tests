@@ -216,6 +216,16 @@ test "a loose tolerance gets the fewest bits that have a unit for each part" {
   expect four.decode(four.encode([1.0, 1.0, 1.0, 1.0])) == [2, 1, 1, 1]
 }
 
+test "one part takes no bits, but is refused a tolerance of 0" {
+  codec = keeping_within(1, 0.5)
+  expect codec.bits() == 0 and codec.total() == 1 << 53
+  expect codec.decode(codec.encode([5e-324])) == [1 << 53]
+
+  keep_small_weights = each(false, true)
+  expect ProportionCodec.with_tolerance(1, 0.0, keep_small_weights) fails :tolerance_too_fine(offer)
+    and offer == 4.440892098500626e-16
+}
+
 test "over 34 parts, every tolerance needs too many bits" {
   tolerance = each(0.5, 1.0000000000000155, 2.0, -1.0, F64.nan())
   expect keeping_within(each(35, 256, 1 << 56), tolerance) fails :too_many_bits

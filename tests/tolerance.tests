@@ -90,6 +90,48 @@ test "a bad number of parts is refused before a bad item" {
   ) fails BadSetup.bad_part_count
 }
 
+// Two places in a list: its ends, in either order, or side by side in its middle.
+fn two_places(count: Size) -> (Size, Size) {
+  each((0, count - 1), (count - 1, 0), (count / 2, count / 2 + 1))
+}
+
+// From 64 items up, the search has room to note a second item in the same pass.
+test "two detailed rotations both count, wherever they lie" {
+  (count, size) = each((63, 106), (64, 107), (65, 109), (200, 329))
+  (first, second) = two_places(count)
+  var rotations = List.filled(count, Quat<F64>.identity())
+  rotations[first] = Quat { parts: [1.0, 0.0, 0.0, 2.0] }
+  rotations[second] = Quat { parts: [1.0, 0.0, 0.0, 3.0] }
+
+  bytes = RotationPack.write_within(rotations, 1e-9)
+  expect RotationPack.open(bytes).codec().bits() == 13 and bytes.size == size
+}
+
+test "two detailed lists both count, wherever they lie" {
+  (count, size) = each((63, 75), (64, 76), (65, 78), (200, 230))
+  (first, second) = two_places(count)
+  var lists: List<List<F64>> = List.filled_by(count, _ => [1.0, 0.0, 0.0, 0.0])
+  lists[first] = [1.0, 1.0, 0.0, 0.0]
+  lists[second] = [1.0, 1.0, 1.0, 0.0]
+
+  bytes = ProportionPack.write_within(4, lists, 0.0)
+  expect ProportionPack.open(bytes).codec().total() == 12 and bytes.size == size
+}
+
+test "the first bad rotation is named, though it lies between two detailed ones" {
+  var rotations = List.filled(200, Quat<F64>.identity())
+  rotations[10] = Quat { parts: [1.0, 0.0, 0.0, 3.0] }
+  rotations[100] = Quat { parts: [0.0, 0.0, 0.0, 0.0] }
+  rotations[150] = Quat { parts: [1.0, 0.0, 0.0, 2.0] }
+  rotations[180] = Quat { parts: [F64.nan(), 0.0, 0.0, 1.0] }
+
+  tolerance = each(-1.0, 0.0, 0.1, F64.infinity())
+  expect RotationPack.write_within(rotations, tolerance) fails BadItem {
+    index: 100,
+    problem: :all_zero,
+  }
+}
+
 // Small whole numbers come back exactly at some budgets, and not at the next.
 fn random_part(edit rng: random.Rng) -> F64 {
   if rng.below(4) == 0 { 1.0 - rng.float() } else { F64(1 + rng.below(3)) }

@@ -73,6 +73,21 @@ test "a rotation that loses a tiny component is refused within 0" {
   expect RotationCodec.with_bits(14).error(Quat { parts }) == 5e-324
 }
 
+test "both of a direction's lost components count" {
+  tilted = vec3(1.0, 3e-200, 4e-200)
+  error = DirectionCodec.with_bits(16).error(tilted)
+  expect error.is_near(5e-200, 1e-214)
+  expect offer_of(() => DirectionPack.write_within([tilted], 0.0)) == error
+}
+
+test "both of a rotation's lost components count" {
+  turned = Quat { parts: [3e-200, 4e-200, 0.0, -1.0] }
+  error = RotationCodec.with_bits(32).error(turned)
+  expect error.is_near(1e-199, 1e-213)
+  expect offer_of(() => RotationPack.write_within([turned], 0.0)) == error
+  expect RotationPack.write_within([turned], 1e-198) == hex("02 06 01 27")
+}
+
 test "a list that loses a tiny weight is refused within 0" {
   expect offer_of(() => ProportionPack.write_within(2, [[1e308, 5e-324]], 0.0)) == 5e-324
 }
