@@ -1,7 +1,7 @@
 // Finds the smallest budget that keeps a caller's own data within a tolerance.
 //
 // An item that rules out one budget is likely to rule out the next. So the search keeps the indexes
-// of such items, its suspects, and tries them before it reads the whole list.
+// of such items, its suspects, and tries them before it makes a pass over the whole list.
 
 must only panic explicitly
 
@@ -16,12 +16,21 @@ pub spec fn is_within<Item: Exact>(
   limit >= 0.0 and every item in items { error_of(item) returns error and not (error > limit) }
 }
 
-// As an `if`'s condition, `fails` also says that the call ends, which lets a proof use its claims.
+// A bare `fails` won't do here. Only as the condition of an `if` does it say that the call ends,
+// which a proof has to know before it can use that call's claims.
 spec fn is_refused<Item: Exact>(item: Item, error_of: fn(Item) -> F64 fails BadValue) -> Bool {
-  not (if error_of(item) fails { false })
+  if error_of(item) fails { return true }
+  false
 }
 
-// Every budget is tried in turn, since a larger one can be worse for a given list.
+// Returns the smallest budget, from `fewest_bits` up, at which no item's error is above the
+// tolerance. Each is tried in turn, since a larger one can be worse for a given list. If none will
+// do, this fails with `tolerance_too_fine`, and offers the smallest worst error of any budget.
+//
+// A bad item is refused before that, whatever the tolerance, since neither a budget nor an offer is
+// given until some pass has read the whole list. It's always the first bad item that's named. A bad
+// item is bad at every budget, and a pass only starts from an item that has been read already, so
+// no item is read until all those before it have been.
 pub inline fn smallest_budget<Item, Codec: Owned>(
   items: [Item],
   tolerance: F64,
@@ -29,17 +38,24 @@ pub inline fn smallest_budget<Item, Codec: Owned>(
   codec_for: fn(Bits) -> Codec fails BadSetup,
   error_of: fn(Codec, Item) -> F64 fails BadValue,
 ) -> Bits fails BadItem | BadSetup {
-  var suspects = List<Size>(), tried = List<Codec>()
+  var suspects = List<Size>(), ruled_out = List<Codec>()
   for bits in fewest_bits..max_bits + 1 {
     codec = codec_for(bits)
-    if worst_within(items, edit suspects, tolerance, item => error_of(codec, item)) is not none {
+    if try_codec(items, edit suspects, tolerance, item => error_of(codec, item)) is not none {
       return bits
     }
 
-    tried.push(codec)
+    ruled_out.push(codec)
   }
 
-  fail BadSetup.tolerance_too_fine(finest_tolerance(items, suspects, tried, error_of))
+  // A tolerance that's negative or isn't a number rules out every budget without reading an item.
+  // Trying the coarsest codec within 0 then finds some suspects, or shows that 0 is on offer.
+  if not (tolerance >= 0.0) {
+    worst = try_codec(items, edit suspects, 0.0, item => error_of(ruled_out[0], item))
+    if worst is not none { fail BadSetup.tolerance_too_fine(0.0) }
+  }
+
+  fail BadSetup.tolerance_too_fine(finest_tolerance(items, suspects, ruled_out, error_of))
 }
 
 // Returns the smallest worst error that any of the codecs reaches. They come coarsest first.
@@ -51,36 +67,45 @@ fn finest_tolerance<Item, Codec>(
 ) -> F64 fails BadItem {
   proved require not codecs.is_empty(), every index in suspects { index < items.size }
 
-  // A tolerance that's negative or isn't a number finds no suspects, so look for them within 0.
-  if suspects.is_empty()
-      and worst_within(items, edit suspects, 0.0, item => error_of(codecs[0], item)) is not none {
-    return 0.0
-  }
-
   // The widest codec goes first because it's usually the best. It has nothing to beat, so its pass
-  // finds any bad item. Each pass leaves a suspect that keeps its codec from a second turn.
-  var finest = F64.infinity(), next: Size? = codecs.size - 1
+  // reads the whole list. Each try leaves a suspect that keeps its codec from being picked again.
+  var finest = F64.infinity(), at: Size = codecs.size - 1
   for _ in 0..codecs.size {
-    turn = next.take() else break
-    limit = just_under(finest)
-    finest =
-      worst_within(items, edit suspects, limit, item => error_of(codecs[turn], item)) else finest
-
-    // The next turn goes to the codec that does best on the suspects, if it could be finer still.
-    var best = finest
-    for at, codec in reverse codecs {
-      best = worst_suspect(items, suspects, just_under(best), item => error_of(codec, item))
-        else continue
-      next = at
-    }
+    worst = try_codec(items, edit suspects, just_under(finest), item => error_of(codecs[at], item))
+    finest = worst else finest
+    at = find_challenger(items, suspects, finest, codecs, error_of) else break
   }
 
   finest
 }
 
-// Returns the worst error that a report would give, or none if that isn't within a limit. Either
-// way, an item that shows this is among the suspects afterward.
-fn worst_within<Item>(
+// Returns the position of the codec that does best on the suspects, or none if they show that no
+// codec can beat an error.
+fn find_challenger<Item, Codec>(
+  items: [Item],
+  suspects: [Size],
+  to_beat: F64,
+  codecs: [Codec],
+  error_of: fn(Codec, Item) -> F64 fails BadValue,
+) -> Size? fails BadItem {
+  proved require every index in suspects { index < items.size }
+  claim if succeeds and result is some(at) { at < codecs.size }
+
+  var challenger: Size? = none, best = to_beat
+  for at, codec in reverse codecs {
+    worst = try_suspects(items, suspects, just_under(best), item => error_of(codec, item))
+    if worst is some(error) { (challenger, best) = (at, error) }
+  }
+
+  challenger
+}
+
+// A budget that only ties is ruled out too, since every budget can lose the same tiny component.
+fn just_under(error: F64) -> F64 { error.nextafter(-1.0) }
+
+// Returns the worst error that a report would give with one codec, or none if that isn't within a
+// limit. Either way, an item that shows this is among the suspects afterward.
+fn try_codec<Item>(
   items: [Item],
   edit suspects: List<Size>,
   limit: F64,
@@ -91,37 +116,26 @@ fn worst_within<Item>(
   claim (succeeds and result is not none) == is_within(items, limit, error_of)
   claim if fails BadItem { index, .. } { index < items.size and is_refused(items[index], error_of) }
 
-  var worst = try worst_suspect(items, suspects, limit, error_of)
+  worst = try try_suspects(items, suspects, limit, error_of)
 
-  // Carrying on from the newest suspect saves reading the items before it again and again. Items
-  // are still first read in order, so a bad one is the first in the list.
+  // Starting from the newest suspect saves reading the items before it again and again.
   start = suspects.last() else 0
-  var worst_index: Size? = none
-  for step in start..start + items.size {
-    invariant if worst > limit { not is_within(items, limit, error_of) }
-    invariant worst >= 0.0
-    invariant worst > limit or is_within(items[start..min(step, items.size)], limit, error_of)
-    invariant worst > limit or is_within(items[..max(step - items.size, 0)], limit, error_of)
+  var pass = Pass { limit, max_misses: room_for_suspects(items.size, suspects.size), worst }
+  pass.read(items, start, items.size, error_of)
+  pass.read(items, 0, start, error_of)
 
-    index = if step < items.size { step } else { step - items.size }
-    error = error_of(items[index]) catch problem { fail BadItem { index, problem } }
-    if error > worst { (worst, worst_index) = (error, index) }
-    if error > limit {
-      // Going on finds all of a mostly plain list's detailed items at once. There's room for as
-      // many as can be tried at every budget for the price of one pass.
-      suspects.push(index)
-      if suspects.size > items.size / max_bits { return none }
-    }
+  if not pass.misses.is_empty() {
+    suspects.extend(pass.misses)
+    return none
   }
 
-  if worst > limit { return none }
-  if worst_index is some(index) { suspects.push(index) }
-  worst
+  if pass.worst_index is some(index) { suspects.push(index) }
+  pass.worst
 }
 
 // Returns the suspects' worst error, or none as soon as that can't be within a limit. The newest
 // goes first, since it's the likeliest to miss.
-fn worst_suspect<Item>(
+fn try_suspects<Item>(
   items: [Item],
   suspects: [Size],
   limit: F64,
@@ -148,5 +162,50 @@ fn worst_suspect<Item>(
   worst
 }
 
-// A budget that only ties is ruled out too, since every budget can lose the same tiny component.
-fn just_under(error: F64) -> F64 { error.nextafter(-1.0) }
+// How many more suspects a pass may find. One is enough to rule out its budget, but going on finds
+// all of a mostly plain list's detailed items at once. So there's room for as many as can be tried
+// at every budget for the price of one pass, and always for one more.
+fn room_for_suspects(item_count: Size, suspect_count: Size) -> Size {
+  affordable = item_count / max_bits
+  max(affordable - suspect_count, 0) + 1
+}
+
+// What a pass over the list has found with one codec. A miss is an item whose error is above the
+// limit. `worst_index` is none until some item is worse than the error that the pass started with.
+data Pass {
+  limit: F64,
+  max_misses: Size,
+  worst: F64,
+  worst_index: Size? = none,
+  misses: List<Size> = [],
+}
+
+spec fn Pass.has_indexes_below(self, count: Int) -> Bool {
+  (if @worst_index is some(at) { at < count }) and every index in @misses { index < count }
+}
+
+// Reads the items from `start` up to `end`, or until the pass has all the misses that it may find.
+fn Pass.read<Item>(
+  edit self,
+  items: [Item],
+  start: Size,
+  end: Size,
+  error_of: fn(Item) -> F64 fails BadValue,
+) fails BadItem {
+  proved require start <= end <= items.size, @limit >= 0.0, @max_misses > 0
+  proved require @has_indexes_below(items.size)
+  claim @has_indexes_below(items.size)
+  claim (succeeds and @misses.is_empty())
+    == ((old @misses).is_empty() and is_within(items[start..end], @limit, error_of))
+  claim if fails BadItem { index, .. } {
+    start <= index < end and is_refused(items[index], error_of)
+  }
+
+  for index in start..end {
+    if @misses.size >= @max_misses { return }
+
+    error = error_of(items[index]) catch problem { fail BadItem { index, problem } }
+    if error > @worst { (@worst, @worst_index) = (error, index) }
+    if error > @limit { @misses.push(index) }
+  }
+}
