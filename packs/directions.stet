@@ -1,13 +1,18 @@
 // Packs a list of directions into bytes, and opens it again.
+//
+// All three kinds of pack leave their work to header.stet, codes.stet and tolerance.stet. Only the
+// public calls and their claims are written out for each kind. One generic pack would rename the
+// calls' parameters, which callers can pass by name, and wrappers around it would each have to
+// repeat these claims or lose them.
 
 must only panic explicitly
 
-import leb128 { encoding }
 import vectors { Vec3 }
 import ../codecs/direction { DirectionCodec, bits_rebuild_the_codec, is_direction }
 import ../codecs/problems { BadItem, BadSetup }
-import ./codes { Codes, code_in, encode_all, is_filled_out, same_codes_same_bytes, write_codes }
-import ./header { PackKind, read_number, skip_kind, write_number }
+import ./codes { Codes, encode_all, same_codes_same_bytes, write_codes }
+import ./header { encodings, read_header, write_header }
+import ./layout { holds_items, is_laid_out }
 import ./problems as pack_problems { BadIndex, BadPack }
 import ./tolerance { is_within, smallest_budget }
 
@@ -25,7 +30,7 @@ pub fn DirectionPack.write(codec: DirectionCodec, directions: [Vec3<F64>]) -> Li
   }
 
   codes = encode_all(directions, direction => codec.encode(direction))
-  header_of(codec, codes.size) + write_codes(codes, codec.bits())
+  write_header(:directions, [codec.bits(), codes.size]) + write_codes(codes, codec.bits())
 }
 
 // Packs with the smallest budget at which a report on these directions is within an angle.
@@ -65,23 +70,22 @@ pub fn DirectionPack.open_lossy(bytes: [u8]) -> DirectionPack fails BadPack {
   claim never panics
   claim terminates
   claim if succeeds {
-    bytes == header_for(result.codec, result.count()) + result.codes.bytes
+    bytes == specified_header(result.codec, result.count()) + result.codes.bytes
   }
 
   claim every codec: DirectionCodec, count: Size {
-    if is_laid_out(bytes, codec, count) {
+    if is_laid_out(bytes, specified_header(codec, count), count, codec.bits()) {
       succeeds and result.codec == codec and result.count() == count
     }
   } by {
     bits_rebuild_the_codec(codec)
   }
 
-  (width, rest) = read_number(skip_kind(bytes, :directions))
-  (count, _) = read_number(rest)
+  ([width, count], body) = read_header<2>(bytes, :directions)
   codec = DirectionCodec.with_bits(width) catch _ { fail :bad_header }
 
-  // This refuses a padded number, and a budget that isn't its codec's width.
-  body = bytes.strip_prefix(header_of(codec, count)) else fail :bad_header
+  // Several budgets can give one codec, and only its own width is ever written.
+  if codec.bits() != width { fail :bad_header }
   DirectionPack { codec, codes: Codes.open(body, count, codec.code_count()) }
 }
 
@@ -106,25 +110,15 @@ pub fn DirectionPack.values(self) -> List<Vec3<F64>> {
   List.filled_by(@count(), index => @codec.decode_lossy(@codes.written_at(index)))
 }
 
-pub spec fn header_for(codec: DirectionCodec, count: Int) -> [u8] {
+pub spec fn specified_header(codec: DirectionCodec, count: Int) -> [u8] {
   require count >= 0
 
-  [u8(1)] + encoding(codec.bits()) + encoding(count)
-}
-
-// The bytes have this header, and then room for that many codes, whatever those are.
-pub spec fn is_laid_out(bytes: [u8], codec: DirectionCodec, count: Int) -> Bool {
-  require count >= 0
-
-  header = header_for(codec, count)
-  bytes.starts_with(header) and is_filled_out(bytes[header.size..], count * codec.bits())
+  [u8(1)] + encodings([codec.bits(), count])
 }
 
 pub spec fn is_pack_of(bytes: [u8], codec: DirectionCodec, directions: [Vec3<F64>]) -> Bool {
-  start = header_for(codec, directions.size).size
-  is_laid_out(bytes, codec, directions.size) and every index, direction in directions {
-    codec.encode(direction) returns code and code_in(bytes[start..], index, codec.bits()) == code
-  }
+  header = specified_header(codec, directions.size)
+  holds_items(bytes, header, directions, codec.bits(), direction => codec.encode(direction))
 }
 
 pub spec fn keeps_tolerance(bits: Int, directions: [Vec3<F64>], radians: F64) -> Bool {
@@ -158,12 +152,6 @@ pub proof fn bytes_survive(bytes: [u8], again: [u8], directions: [Vec3<F64>]) {
   claim again == bytes
 
   spec opened = DirectionPack.open(bytes)
-  spec body = again[header_for(opened.codec, opened.count()).size..]
+  spec body = again[specified_header(opened.codec, opened.count()).size..]
   same_codes_same_bytes(body, opened.codes.bytes, opened.count(), opened.codec.bits())
-}
-
-fn header_of(codec: DirectionCodec, count: Size) -> List<u8> {
-  claim result == header_for(codec, count)
-
-  [PackKind.directions.byte] + write_number(codec.bits()) + write_number(count)
 }

@@ -1,4 +1,5 @@
-// The fields at the start of a pack: a byte for its kind, and then some numbers.
+// The fields at the start of a pack: a byte for its kind, and then some numbers. Those are the
+// codec's settings, and last the count of items.
 
 must not panic
 
@@ -17,24 +18,50 @@ pub fn PackKind.of_bytes(bytes: [u8]) -> PackKind fails BadPack {
   PackKind.all.first_where(kind => kind.byte == byte) else fail :unknown_kind(byte)
 }
 
-// Returns the bytes after the first, which has to name this kind.
-pub fn skip_kind(bytes: [u8], kind: PackKind) -> [u8] fails BadPack {
-  found = PackKind.of_bytes(bytes)
-  if found != kind { fail :wrong_kind(found) }
-  bytes[1..]
+// Each number in turn, seven bits to a byte.
+pub spec fn encodings(numbers: [Int]) -> [u8] {
+  require every number in numbers { number >= 0 }
+
+  last = numbers.last() else return []
+  encodings(numbers[..numbers.size - 1]) + encoding(last)
 }
 
-pub fn write_number(number: Size) -> List<u8> {
-  claim result == encoding(number)
+pub fn write_header(kind: PackKind, numbers: [Size]) -> List<u8> {
+  claim result == [kind.byte] + encodings(numbers)
 
-  var bytes = List<u8>()
-  leb128.put(edit bytes, u64(number))
+  var bytes: List<u8> = [kind.byte]
+  for at, number in numbers {
+    invariant bytes == [kind.byte] + encodings(numbers[..at])
+
+    leb128.put(edit bytes, u64(number))
+  }
+
   bytes
 }
 
-// Returns a number of up to 2^56, and the bytes after it. It takes one that's written in more bytes
-// than it needs, so the caller has to compare the header with the one that it would write.
-pub fn read_number(bytes: [u8]) -> (Size, [u8]) fails BadPack {
+// Returns a header's `n` numbers, and the bytes after it. It only takes what `write_header` writes.
+pub fn read_header<n>(bytes: [u8], kind: PackKind) -> ([Size; n], [u8]) fails BadPack {
+  claim if succeeds { bytes == [kind.byte] + encodings(result.0) + result.1 }
+  claim every written: [Size; n] {
+    if bytes.starts_with([kind.byte] + encodings(written)) { succeeds and result.0 == written }
+  }
+
+  found = PackKind.of_bytes(bytes)
+  if found != kind { fail :wrong_kind(found) }
+
+  var numbers: [Size; n] = [0; n], rest = bytes[1..]
+  for at in 0..n {
+    (number, after) = read_number(rest)
+    (numbers[at], rest) = (number, after)
+  }
+
+  // Writing the header again is what refuses a number that takes more bytes than it needs.
+  body = bytes.strip_prefix(write_header(kind, numbers)) else fail :bad_header
+  (numbers, body)
+}
+
+// Returns a number of up to 2^56, which may be padded, and the bytes after it.
+fn read_number(bytes: [u8]) -> (Size, [u8]) fails BadPack {
   claim every number: Size {
     if bytes.starts_with(encoding(number)) {
       succeeds and result.0 == number and result.1 == bytes[encoding(number).size..]

@@ -1,16 +1,19 @@
 // Packs many lists of proportions into bytes, and opens them again.
+//
+// This differs from directions.stet in that the header has the parts and the total in place of a
+// width, the smallest budget depends on the parts, and a pack forgets that small weights were kept.
 
 must only panic explicitly
 
-import leb128 { encoding }
 import ../codecs/budget { Bits, bits_for }
 import ../codecs/problems { BadItem, BadSetup }
 import ../codecs/proportion { ProportionCodec }
 import ../codecs/scaling { are_weights }
 import ../grids/counting { Parts }
 import ../grids/simplex { same_code_same_shares }
-import ./codes { Codes, code_in, encode_all, is_filled_out, same_codes_same_bytes, write_codes }
-import ./header { PackKind, read_number, skip_kind, write_number }
+import ./codes { Codes, code_in, encode_all, same_codes_same_bytes, write_codes }
+import ./header { encodings, read_header, write_header }
+import ./layout { holds_items, is_laid_out }
 import ./problems as pack_problems { BadIndex, BadPack }
 import ./tolerance { is_within, smallest_budget }
 
@@ -27,7 +30,8 @@ pub fn ProportionPack.write(codec: ProportionCodec, lists: [List<F64>]) -> List<
   }
 
   codes = encode_all(lists, weights => codec.encode(weights))
-  header_of(codec, codes.size) + write_codes(codes, codec.bits())
+  write_header(:proportions, [codec.parts(), codec.total(), codes.size])
+    + write_codes(codes, codec.bits())
 }
 
 // Packs with the smallest budget at which a report on these lists is within a fraction of the
@@ -71,24 +75,18 @@ pub fn ProportionPack.open_lossy(bytes: [u8]) -> ProportionPack fails BadPack {
   claim terminates
   claim if succeeds { not result.codec().keeps_small_weights() }
   claim if succeeds {
-    bytes == header_for(result.codec, result.count()) + result.codes.bytes
+    bytes == specified_header(result.codec, result.count()) + result.codes.bytes
   }
 
   claim every codec: ProportionCodec, count: Size {
-    if is_laid_out(bytes, codec, count) {
+    if is_laid_out(bytes, specified_header(codec, count), count, codec.bits()) {
       succeeds and is_same(result.codec, codec) and result.count() == count
     }
   }
 
-  (parts, after_parts) = read_number(skip_kind(bytes, :proportions))
-  (total, after_total) = read_number(after_parts)
-  (count, _) = read_number(after_total)
+  ([parts, total, count], body) = read_header<3>(bytes, :proportions)
   codec = ProportionCodec.with_total(parts, total) catch _ { fail :bad_header }
-
-  // This refuses a padded number.
-  body = bytes.strip_prefix(header_of(codec, count)) else fail :bad_header
-  codes = Codes.open(body, count, codec.code_count())
-  ProportionPack { codec, codes }
+  ProportionPack { codec, codes: Codes.open(body, count, codec.code_count()) }
 }
 
 // The codec is borrowed, since it may hold a large table. It never keeps small weights, since the
@@ -120,27 +118,18 @@ pub spec fn is_same(a: ProportionCodec, b: ProportionCodec) -> Bool {
   a.parts() == b.parts() and a.total() == b.total()
 }
 
-pub spec fn header_for(codec: ProportionCodec, count: Int) -> [u8] {
+pub spec fn specified_header(codec: ProportionCodec, count: Int) -> [u8] {
   require count >= 0
 
-  [u8(3)] + encoding(codec.parts()) + encoding(codec.total()) + encoding(count)
-}
-
-// The bytes have this header, and then room for that many codes, whatever those are.
-pub spec fn is_laid_out(bytes: [u8], codec: ProportionCodec, count: Int) -> Bool {
-  require count >= 0
-
-  header = header_for(codec, count)
-  bytes.starts_with(header) and is_filled_out(bytes[header.size..], count * codec.bits())
+  [u8(3)] + encodings([codec.parts(), codec.total(), count])
 }
 
 pub spec fn is_pack_of(bytes: [u8], codec: ProportionCodec, lists: [List<F64>]) -> Bool {
-  start = header_for(codec, lists.size).size
+  header = specified_header(codec, lists.size)
   lists.size <= 1 << 56
-    and is_laid_out(bytes, codec, lists.size)
-    and every index, weights in lists {
-      written = code_in(bytes[start..], index, codec.bits())
-      written < codec.code_count() and codec.encode(weights) returns code and written == code
+    and holds_items(bytes, header, lists, codec.bits(), weights => codec.encode(weights))
+    and every index in 0..lists.size {
+      code_in(bytes[header.size..], index, codec.bits()) < codec.code_count()
     }
 }
 
@@ -188,15 +177,6 @@ pub proof fn bytes_survive(bytes: [u8], again: [u8], lists: [List<F64>]) {
   claim again == bytes
 
   spec opened = ProportionPack.open(bytes)
-  spec body = again[header_for(opened.codec, opened.count()).size..]
+  spec body = again[specified_header(opened.codec, opened.count()).size..]
   same_codes_same_bytes(body, opened.codes.bytes, opened.count(), opened.codec.bits())
-}
-
-fn header_of(codec: ProportionCodec, count: Size) -> List<u8> {
-  claim result == header_for(codec, count)
-
-  [PackKind.proportions.byte]
-    + write_number(codec.parts())
-    + write_number(codec.total())
-    + write_number(count)
 }

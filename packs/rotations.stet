@@ -1,13 +1,15 @@
 // Packs a list of rotations into bytes, and opens it again.
+//
+// This differs from directions.stet only in its codec, its kind and its smallest budget.
 
 must only panic explicitly
 
-import leb128 { encoding }
 import extra/space { Quat }
 import ../codecs/problems { BadItem, BadSetup }
 import ../codecs/rotation { RotationCodec, bits_rebuild_the_codec, is_rotation }
-import ./codes { Codes, code_in, encode_all, is_filled_out, same_codes_same_bytes, write_codes }
-import ./header { PackKind, read_number, skip_kind, write_number }
+import ./codes { Codes, encode_all, same_codes_same_bytes, write_codes }
+import ./header { encodings, read_header, write_header }
+import ./layout { holds_items, is_laid_out }
 import ./problems as pack_problems { BadIndex, BadPack }
 import ./tolerance { is_within, smallest_budget }
 
@@ -24,7 +26,7 @@ pub fn RotationPack.write(codec: RotationCodec, rotations: [Quat<F64>]) -> List<
   }
 
   codes = encode_all(rotations, rotation => codec.encode(rotation))
-  header_of(codec, codes.size) + write_codes(codes, codec.bits())
+  write_header(:rotations, [codec.bits(), codes.size]) + write_codes(codes, codec.bits())
 }
 
 // Packs with the smallest budget at which a report on these rotations is within an angle.
@@ -64,23 +66,22 @@ pub fn RotationPack.open_lossy(bytes: [u8]) -> RotationPack fails BadPack {
   claim never panics
   claim terminates
   claim if succeeds {
-    bytes == header_for(result.codec, result.count()) + result.codes.bytes
+    bytes == specified_header(result.codec, result.count()) + result.codes.bytes
   }
 
   claim every codec: RotationCodec, count: Size {
-    if is_laid_out(bytes, codec, count) {
+    if is_laid_out(bytes, specified_header(codec, count), count, codec.bits()) {
       succeeds and result.codec == codec and result.count() == count
     }
   } by {
     bits_rebuild_the_codec(codec)
   }
 
-  (width, rest) = read_number(skip_kind(bytes, :rotations))
-  (count, _) = read_number(rest)
+  ([width, count], body) = read_header<2>(bytes, :rotations)
   codec = RotationCodec.with_bits(width) catch _ { fail :bad_header }
 
-  // This refuses a padded number, and a budget that isn't its codec's width.
-  body = bytes.strip_prefix(header_of(codec, count)) else fail :bad_header
+  // Several budgets can give one codec, and only its own width is ever written.
+  if codec.bits() != width { fail :bad_header }
   RotationPack { codec, codes: Codes.open(body, count, codec.code_count()) }
 }
 
@@ -105,25 +106,15 @@ pub fn RotationPack.values(self) -> List<Quat<F64>> {
   List.filled_by(@count(), index => @codec.decode_lossy(@codes.written_at(index)))
 }
 
-pub spec fn header_for(codec: RotationCodec, count: Int) -> [u8] {
+pub spec fn specified_header(codec: RotationCodec, count: Int) -> [u8] {
   require count >= 0
 
-  [u8(2)] + encoding(codec.bits()) + encoding(count)
-}
-
-// The bytes have this header, and then room for that many codes, whatever those are.
-pub spec fn is_laid_out(bytes: [u8], codec: RotationCodec, count: Int) -> Bool {
-  require count >= 0
-
-  header = header_for(codec, count)
-  bytes.starts_with(header) and is_filled_out(bytes[header.size..], count * codec.bits())
+  [u8(2)] + encodings([codec.bits(), count])
 }
 
 pub spec fn is_pack_of(bytes: [u8], codec: RotationCodec, rotations: [Quat<F64>]) -> Bool {
-  start = header_for(codec, rotations.size).size
-  is_laid_out(bytes, codec, rotations.size) and every index, rotation in rotations {
-    codec.encode(rotation) returns code and code_in(bytes[start..], index, codec.bits()) == code
-  }
+  header = specified_header(codec, rotations.size)
+  holds_items(bytes, header, rotations, codec.bits(), rotation => codec.encode(rotation))
 }
 
 pub spec fn keeps_tolerance(bits: Int, rotations: [Quat<F64>], radians: F64) -> Bool {
@@ -155,12 +146,6 @@ pub proof fn bytes_survive(bytes: [u8], again: [u8], rotations: [Quat<F64>]) {
   claim again == bytes
 
   spec opened = RotationPack.open(bytes)
-  spec body = again[header_for(opened.codec, opened.count()).size..]
+  spec body = again[specified_header(opened.codec, opened.count()).size..]
   same_codes_same_bytes(body, opened.codes.bytes, opened.count(), opened.codec.bits())
-}
-
-fn header_of(codec: RotationCodec, count: Size) -> List<u8> {
-  claim result == header_for(codec, count)
-
-  [PackKind.rotations.byte] + write_number(codec.bits()) + write_number(count)
 }
