@@ -1,3 +1,5 @@
+// Counts the work that a search takes. tests/write_within.tests checks its answers.
+
 import random
 import vectors { vec3 }
 import extra/space { Quat }

@@ -4,10 +4,7 @@ import packed_units { DirectionCodec, ProportionCodec, RotationCodec }
 import random
 import vectors { vec3 }
 import extra/space { Quat }
-
-fn check(holds: Bool, rule: Str) {
-  if not holds { panic("it isn't true that {rule}") }
-}
+import ./checks { check }
 
 fn check_every_code(bits: Int) {
   directions = DirectionCodec.with_bits(bits)

@@ -5,12 +5,9 @@ import packed_units { DirectionPack, ProportionPack, RotationPack }
 import random
 import vectors { vec3 }
 import extra/space { Quat }
+import ./checks { check }
 
 const count = 1_000_000
-
-fn check(holds: Bool, rule: Str) {
-  if not holds { panic("it isn't true that {rule}") }
-}
 
 fn check_directions(edit rng: random.Rng) {
   directions = List.filled_by(count, _ => vec3(rng.normal(), rng.normal(), rng.normal()))

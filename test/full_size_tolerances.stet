@@ -1,20 +1,12 @@
 // Packs a million mostly plain items of each kind to a tolerance, with the built package.
 
-import packed_units { BadItem, BadSetup, DirectionPack, ProportionPack, RotationPack }
+import packed_units { BadItem, DirectionPack, ProportionPack, RotationPack }
 import vectors { vec3 }
 import extra/space { Quat }
+import ./checks { check, offer_of }
 
 const count = 1_000_000
 const detailed_count = 1000
-
-fn check(holds: Bool, rule: Str) {
-  if not holds { panic("it isn't true that {rule}") }
-}
-
-fn offer_of(write: fn() -> List<u8> fails BadItem | BadSetup) -> F64 {
-  _ = write() catch BadSetup.tolerance_too_fine(offered) { return offered }
-  panic("a tolerance that's too fine wasn't refused")
-}
 
 // Every item is the plain one, but for a run of detailed ones from `start`.
 fn mostly_plain(plain: List<F64>, start: Size) -> List<List<F64>> {
@@ -34,7 +26,10 @@ fn check_directions(start: Size) {
   check(pack.codec().bits() == 37, "directions get the smallest budget")
 
   offer = offer_of(() => DirectionPack.write_within(directions, 1e-12))
-  check(offer.is_near(6.585e-10, 1e-13), "directions are offered the finest tolerance")
+  check(
+    offer is some(finest) and finest.is_near(6.585e-10, 1e-13),
+    "directions are offered the finest tolerance",
+  )
 }
 
 fn check_rotations(start: Size) {
@@ -44,7 +39,10 @@ fn check_rotations(start: Size) {
   check(pack.codec().bits() == 56, "rotations get the smallest budget")
 
   offer = offer_of(() => RotationPack.write_within(rotations, 1e-12))
-  check(offer.is_near(1.284e-6, 1e-9), "rotations are offered the finest tolerance")
+  check(
+    offer is some(finest) and finest.is_near(1.284e-6, 1e-9),
+    "rotations are offered the finest tolerance",
+  )
 }
 
 fn check_proportions(start: Size) {

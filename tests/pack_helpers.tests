@@ -1,17 +1,10 @@
 // Helpers for the tests of each kind of pack.
 
 import codec
-import packed_units { BadItem, BadSetup }
 import random
 
 pub fn hex(text: Str) -> List<u8> {
   codec.from_hex(text.replace(" ", "")) else panic("the text is hexadecimal")
-}
-
-// The tolerance that a call offers, if it refuses the one that it was given.
-pub fn offer_of(write: fn() -> List<u8> fails BadItem | BadSetup) -> F64? {
-  _ = write() catch BadSetup.tolerance_too_fine(offered) { return offered }
-  none
 }
 
 // Writes a pack from the words of the format, with none of the package's code.

@@ -2,6 +2,7 @@ import big { Integer }
 import math
 import packed_units { BadItem, ProportionCodec, Report, UnusedCode }
 import random
+import ./value_helpers { exact }
 
 type PartCount = Int where 1 <= it <= 40
 type Budget = Int where 6 <= it <= 64
@@ -144,11 +145,7 @@ fn weights_near_a_tie(codec: ProportionCodec, edit rng: random.Rng) -> List<F64>
 
 // How far each share falls short of its weight's part, and the size of one unit on the same scale.
 fn exact_shortfalls(shares: [Int], weights: [F64]) -> (List<Integer>, Integer) {
-  sizes = weights.map(weight => {
-    (fraction, exponent) = weight.frexp()
-    Integer.from_int(Int(fraction.ldexp(53))).shl(exponent + 1074)
-  })
-
+  sizes = weights.map(exact)
   var unit = Integer.from_int(0)
   for size in sizes { unit = unit.add(size) }
   total = shares.sum()

@@ -1,14 +1,9 @@
 import packed_units { BadItem, RotationCodec, Report, UnusedCode }
 import random
 import extra/space { Quat }
+import ./value_helpers { mapped, quat }
 
 type Budget = Int where 6 <= it <= 64
-
-fn quat(x: F64, y: F64, z: F64, w: F64) -> Quat<F64> { Quat { parts: [x, y, z, w] } }
-
-fn scaled(q: Quat<F64>, by: F64) -> Quat<F64> {
-  quat(q.parts[0] * by, q.parts[1] * by, q.parts[2] * by, q.parts[3] * by)
-}
 
 fn shifted(parts: [F64; 4], by: Size) -> Quat<F64> {
   quat(parts[by % 4], parts[(by + 1) % 4], parts[(by + 2) % 4], parts[(by + 3) % 4])
@@ -44,7 +39,7 @@ test "the identity and the half turns about the axes survive exactly, at every b
   half_turns = [quat(1.0, 0.0, 0.0, 0.0), quat(0.0, 1.0, 0.0, 0.0), quat(0.0, 0.0, 1.0, 0.0)]
   for rotation in [Quat<F64>.identity(), half_turns[0], half_turns[1], half_turns[2]] {
     expect codec.decode(codec.encode(rotation)) == rotation
-    expect codec.decode(codec.encode(scaled(rotation, -1.0))) == rotation
+    expect codec.decode(codec.encode(mapped(rotation, part => -part))) == rotation
   }
 }
 
@@ -54,7 +49,7 @@ test "both forms get the same code, even with ties and zeros" {
   for n in 0..625 {
     rotation = quat(parts[n % 5], parts[n / 5 % 5], parts[n / 25 % 5], parts[n / 125])
     if rotation.parts.all(part => part == 0.0) { continue }
-    expect codec.encode(rotation) == codec.encode(scaled(rotation, -1.0))
+    expect codec.encode(rotation) == codec.encode(mapped(rotation, part => -part))
   }
 }
 
@@ -121,7 +116,7 @@ test "the length of a quaternion doesn't matter, however extreme" {
   codec = RotationCodec.with_bits(each(9, 32, 64))
   rotation = quat(1.0, -4.0, 0.0, 3.0)
   scale = each(F64.from_bits(1), 1e-200, 3.0, F64.max_value() / 4.0)
-  expect codec.encode(scaled(rotation, scale)) == codec.encode(rotation)
+  expect codec.encode(mapped(rotation, part => part * scale)) == codec.encode(rotation)
 }
 
 test "only a quaternion that is no rotation is refused" (bits: Budget, parts: [F64; 4]) {
@@ -209,7 +204,7 @@ test "a report names the item that can't be packed" {
 
 test "an error is the same at any length, and for both forms" {
   scale = each(F64.from_bits(1), 1.0, -1.0, F64.max_value() / 4.0)
-  error = RotationCodec.with_bits(6).error(scaled(quat(1.0, 0.0, 0.0, 4.0), scale))
+  error = RotationCodec.with_bits(6).error(quat(scale, 0.0, 0.0, 4.0 * scale))
   expect error.is_near(2.0 * F64(0.25).atan(), 1e-14)
 }
 

@@ -2,10 +2,9 @@ import packed_units { BadIndex, BadItem, BadPack, RotationCodec, RotationPack }
 import random
 import extra/space { Quat }
 import ./pack_helpers { by_hand, damaged_copies, hex }
+import ./value_helpers { quat }
 
 type Budget = Int where 6 <= it <= 64
-
-fn quat(x: F64, y: F64, z: F64, w: F64) -> Quat<F64> { Quat { parts: [x, y, z, w] } }
 
 fn random_rotations(count: Int, edit rng: random.Rng) -> List<Quat<F64>> {
   List.filled_by(count, _ => quat(rng.normal(), rng.normal(), rng.normal(), rng.normal()))

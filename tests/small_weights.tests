@@ -1,6 +1,7 @@
 import big { Integer }
 import packed_units { BadItem, ProportionCodec }
 import random
+import ./value_helpers { exact }
 
 type PartCount = Int where 1 <= it <= 40
 type Budget = Int where 6 <= it <= 64
@@ -99,11 +100,7 @@ fn keeps(shares: [Int], weights: [F64]) -> Bool {
 
 // Tries every sharing, in exact arithmetic. Returns none if none of them keeps the weights.
 fn best_of_all(weights: [F64], total: Int) -> List<Int>? {
-  sizes = weights.map(weight => {
-    (fraction, exponent) = weight.frexp()
-    Integer.from_int(Int(fraction.ldexp(53))).shl(exponent + 1074)
-  })
-
+  sizes = weights.map(exact)
   ordinary = ProportionCodec.with_total(weights.size, total)
   var candidates = List
     .filled_by(Int(ordinary.code_count()), code => ordinary.decode(u64(code)))

@@ -6,12 +6,9 @@ import packed_units { ProportionCodec, ProportionPack }
 import random
 import vectors { vec3 }
 import extra/space { Quat }
-import ./pack_helpers { hex, offer_of }
-
-fn mapped(q: Quat<F64>, change: fn(F64) -> F64) -> Quat<F64> {
-  [x, y, z, w] = q.parts
-  Quat { parts: [change(x), change(y), change(z), change(w)] }
-}
+import ../test/checks { offer_of }
+import ./pack_helpers { hex }
+import ./value_helpers { exact, mapped, quat }
 
 test "a decoded direction has no error, and packs within 0" {
   codec = DirectionCodec.with_bits(16)
@@ -62,11 +59,11 @@ test "a direction that loses a tiny component is refused within 0" {
 }
 
 test "a rotation that loses a tiny component is refused within 0" {
-  turned = [Quat { parts: [1e-200, 0.0, 0.0, 1.0] }]
+  turned = [quat(1e-200, 0.0, 0.0, 1.0)]
   expect offer_of(() => RotationPack.write_within(turned, 0.0)) is some(offer)
     and offer.is_near(2e-200, 1e-214)
-  expect RotationCodec.with_bits(32).error(Quat { parts: [5e-324, 0.0, 0.0, 1.0] }) == 1e-323
-  expect RotationCodec.with_bits(32).error(Quat { parts: [5e-324, 0.0, 0.0, 1e308] }) == 5e-324
+  expect RotationCodec.with_bits(32).error(quat(5e-324, 0.0, 0.0, 1.0)) == 1e-323
+  expect RotationCodec.with_bits(32).error(quat(5e-324, 0.0, 0.0, 1e308)) == 5e-324
 
   // Rounding half of this turn, and then doubling it, would give 1e-323.
   parts = [-3.556003556005334, -1.524001524002286, 1e-323, -1.016001016001524]
@@ -81,7 +78,7 @@ test "both of a direction's lost components count" {
 }
 
 test "both of a rotation's lost components count" {
-  turned = Quat { parts: [3e-200, 4e-200, 0.0, -1.0] }
+  turned = quat(3e-200, 4e-200, 0.0, -1.0)
   error = RotationCodec.with_bits(32).error(turned)
   expect error.is_near(1e-199, 1e-213)
   expect offer_of(() => RotationPack.write_within([turned], 0.0)) == error
@@ -96,12 +93,6 @@ test "rounding decides whether any other value is within 0" {
   directions = [vec3(1.0, 2.0, 3.0)]
   expect DirectionPack.write_within(directions, 0.0) fails BadSetup.tolerance_too_fine(_)
   expect DirectionPack.write_within(directions, 1e-15) succeeds
-}
-
-// A float as a whole number. Every float is scaled by the same power of two.
-fn exact(x: F64) -> Integer {
-  (fraction, exponent) = x.frexp()
-  Integer.from_int(Int(fraction.ldexp(53))).shl(exponent + 1074)
 }
 
 fn exact_dot(a: [F64], b: [F64]) -> Integer {
@@ -154,7 +145,7 @@ test "a rotation's lost component gives an error of about the true turn" (seed: 
   flat[lost] = 0.0
   parts = with_a_speck(codec.decode(codec.encode(Quat { parts: flat })).parts, lost, edit rng)
 
-  rotation = Quat { parts: [parts[0], parts[1], parts[2], parts[3]] }
+  rotation = quat(parts[0], parts[1], parts[2], parts[3])
   back = codec.decode(codec.encode(rotation))
   expect is_about(codec.error(rotation), true_angle(parts, back.parts, factor: 2.0))
 }

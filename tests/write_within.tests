@@ -1,9 +1,13 @@
+// What `write_within` packs and refuses. packs/tolerance.tests counts the work that it takes.
+
 import packed_units { BadItem, BadSetup, DirectionCodec, DirectionPack }
 import packed_units { ProportionCodec, ProportionPack, RotationCodec, RotationPack }
 import random
 import vectors { Vec3, vec3 }
 import extra/space { Quat, angle_between }
-import ./pack_helpers { hex, offer_of }
+import ../test/checks { offer_of }
+import ./pack_helpers { hex }
+import ./value_helpers { quat }
 
 type PartCount = Int where 1 <= it <= 5
 
@@ -70,7 +74,7 @@ test "the first bad item is refused, whatever the tolerance" {
     problem: :all_zero,
   }
 
-  rotations = [Quat { parts: [0.1, 0.7, 3.14, 1.0] }, Quat { parts: [F64.nan(), 0.0, 0.0, 1.0] }]
+  rotations = [quat(0.1, 0.7, 3.14, 1.0), quat(F64.nan(), 0.0, 0.0, 1.0)]
   expect RotationPack.write_within(rotations, tolerance) fails BadItem {
     index: 1,
     problem: :not_finite,
@@ -100,8 +104,8 @@ test "two detailed rotations both count, wherever they lie" {
   (count, size) = each((63, 106), (64, 107), (65, 109), (200, 329))
   (first, second) = two_places(count)
   var rotations = List.filled(count, Quat<F64>.identity())
-  rotations[first] = Quat { parts: [1.0, 0.0, 0.0, 2.0] }
-  rotations[second] = Quat { parts: [1.0, 0.0, 0.0, 3.0] }
+  rotations[first] = quat(1.0, 0.0, 0.0, 2.0)
+  rotations[second] = quat(1.0, 0.0, 0.0, 3.0)
 
   bytes = RotationPack.write_within(rotations, 1e-9)
   expect RotationPack.open(bytes).codec().bits() == 13 and bytes.size == size
@@ -120,10 +124,10 @@ test "two detailed lists both count, wherever they lie" {
 
 test "the first bad rotation is named, though it lies between two detailed ones" {
   var rotations = List.filled(200, Quat<F64>.identity())
-  rotations[10] = Quat { parts: [1.0, 0.0, 0.0, 3.0] }
-  rotations[100] = Quat { parts: [0.0, 0.0, 0.0, 0.0] }
-  rotations[150] = Quat { parts: [1.0, 0.0, 0.0, 2.0] }
-  rotations[180] = Quat { parts: [F64.nan(), 0.0, 0.0, 1.0] }
+  rotations[10] = quat(1.0, 0.0, 0.0, 3.0)
+  rotations[100] = quat(0.0, 0.0, 0.0, 0.0)
+  rotations[150] = quat(1.0, 0.0, 0.0, 2.0)
+  rotations[180] = quat(F64.nan(), 0.0, 0.0, 1.0)
 
   tolerance = each(-1.0, 0.0, 0.1, F64.infinity())
   expect RotationPack.write_within(rotations, tolerance) fails BadItem {
@@ -175,7 +179,7 @@ test "directions get the first budget whose report is within the tolerance" (see
 test "rotations get the first budget whose report is within the tolerance" (seed: u32) {
   var rng = random.new(seed)
   rotations = List.filled_by(rng.below(4), _ => {
-    Quat { parts: [random_part(edit rng), -random_part(edit rng), random_part(edit rng), 1.0] }
+    quat(random_part(edit rng), -random_part(edit rng), random_part(edit rng), 1.0)
   })
 
   codecs = List.filled_by(59, at => RotationCodec.with_bits(6 + at))
