@@ -8,11 +8,11 @@ import vectors { Vec3, vec3 }
 import extra/space { angle_between }
 import ../grids/octahedron { Point, Radius }
 import ../grids/search { last_fitting }
+import ./angles { error_between }
 import ./budget { Bits, bits_for, check_budget, max_bits }
 import ./problems { BadItem, BadSetup, BadValue, UnusedCode }
 import ./proofs/estimates { normalizes_exactly, is_about, order_is_kept }
 import ./report { Report, is_report_on, measure }
-import ./small_angles { allowing_for_loss }
 
 pub type DirectionCodec { radius: Radius }
   // No finer grid has codes of the same width, so the width says which codec this is.
@@ -111,11 +111,9 @@ pub fn DirectionCodec.error(self, direction: Vec3<F64>) -> F64 fails BadValue {
   claim if succeeds and loses_a_component(direction, @decode(@encode(direction))) { result > 0.0 }
 
   decoded = unit_vector(octahedron.point_at(@encode(direction), @radius))
-
-  // Rounding could find an angle between a direction and itself.
-  if decoded == direction { return 0.0 }
-  angle = angle_between(rescaled(direction), decoded)
-  allowing_for_loss(angle, padded(direction), padded(decoded), factor: 1.0)
+  error_between(:direction, components(direction), components(decoded), () => {
+    angle_between(rescaled(direction), decoded)
+  })
 }
 
 // Finds the direction with the largest `error`.
@@ -270,7 +268,7 @@ fn rescaled(v: Vec3<F64>) -> Vec3<F64> {
   v.map(part => part / largest)
 }
 
-fn padded(v: Vec3<F64>) -> [F64; 4] { [v.x, v.y, v.z, 0.0] }
+fn components(v: Vec3<F64>) -> [F64; 3] { [v.x, v.y, v.z] }
 
 // Scales a direction with no negative component onto the octahedron, and tests the corners of the
 // cell that it lands in.

@@ -12,11 +12,11 @@ import vectors { Vec3, vec3 }
 import extra/space { Quat }
 import ../grids/hypercube { Axis, Point, Radius }
 import ../grids/search { last_fitting }
+import ./angles { error_between }
 import ./budget { Bits, bits_for, check_budget, max_bits }
 import ./problems { BadItem, BadSetup, BadValue, UnusedCode }
 import ./proofs/estimates { normalizes_exactly, is_about, order_is_kept }
 import ./report { Report, is_report_on, measure }
-import ./small_angles { allowing_for_loss }
 
 pub type RotationCodec { radius: Radius }
   // No finer grid has codes of the same width, so the width says which codec this is.
@@ -119,12 +119,7 @@ pub fn RotationCodec.error(self, rotation: Quat<F64>) -> F64 fails BadValue {
   claim if succeeds and loses_a_component(rotation, @decode(@encode(rotation))) { result > 0.0 }
 
   decoded = unit_quaternion(hypercube.point_at(@encode(rotation), @radius))
-
-  // Rounding could find a turn between a rotation and itself.
-  if decoded == rotation or decoded == negated(rotation) { return 0.0 }
-  [x, y, z, w] = rescaled(rotation).inverse().times(decoded).parts
-  turn = 2.0 * (x * x + y * y + z * z).sqrt().atan2(w.abs())
-  allowing_for_loss(turn, rotation.parts, decoded.parts, factor: 2.0)
+  error_between(:rotation, rotation.parts, decoded.parts, () => turn_between(rotation, decoded))
 }
 
 // Finds the rotation with the largest `error`.
@@ -309,9 +304,10 @@ fn rescaled(q: Quat<F64>) -> Quat<F64> {
   Quat { parts: [x / largest, y / largest, z / largest, w / largest] }
 }
 
-fn negated(q: Quat<F64>) -> Quat<F64> {
-  [x, y, z, w] = q.parts
-  Quat { parts: [-x, -y, -z, -w] }
+// The angle of the turn from a rotation of any length to a unit one.
+fn turn_between(rotation: Quat<F64>, unit: Quat<F64>) -> F64 {
+  [x, y, z, w] = rescaled(rotation).inverse().times(unit).parts
+  2.0 * (x * x + y * y + z * z).sqrt().atan2(w.abs())
 }
 
 fn with_sign(size: Size, sign: F64) -> Int {

@@ -4,6 +4,7 @@ must only panic explicitly
 
 import big { Integer, Nat, power }
 import ./counting { Total }
+import ./floats { smallest_error }
 import ./keeping { is_settled }
 import ./rounding { favors_earlier, is_closest, shortfall }
 
@@ -146,9 +147,7 @@ fn ratio_of(above: Nat, below: Nat) -> F64 {
   division = above.shl(up).long_div_rem(below.shl(down)) else panic("the divisor isn't zero")
   quotient = division.quotient.to_u64() else panic("the quotient has at most 63 bits")
   ratio = F64(quotient | u64(not division.remainder.is_zero())).ldexp(down - up)
-
-  // A ratio that's too small for a float mustn't pass for 0, so it gets the smallest there is.
-  if ratio > 0.0 or above.is_zero() { ratio } else { 5e-324 }
+  if ratio > 0.0 or above.is_zero() { ratio } else { smallest_error }
 }
 
 fn rounded_down(weight: Integer, whole: Integer, total: Total) -> Int {
