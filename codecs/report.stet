@@ -2,18 +2,12 @@
 
 must only panic explicitly
 
+part specs/report
+
 import ./problems { BadItem, BadValue }
 
 // `worst_index` is the first item with that error. With no items it's none, and the error is 0.
 pub data Report { worst_error: F64, worst_index: Size? }
-
-// No error is above the report's, which is that of the item it names, and of none before that one.
-pub spec fn is_report_on(report: Report, errors: [F64]) -> Bool {
-  at = report.worst_index else return errors.is_empty() and report.worst_error == 0.0
-  at < errors.size and identical(errors[at], report.worst_error) and every i, error in errors {
-    not (error > errors[at]) and (i >= at or error != errors[at])
-  }
-}
 
 pub fn measure<T>(items: [T], error_of: fn(T) -> F64 fails BadValue) -> Report fails BadItem {
   claim succeeds == every item in items { error_of(item) succeeds }

@@ -5,7 +5,7 @@
 
 must only panic explicitly
 
-part proofs/shares
+part specs/shares, proofs/shares
 
 import ../grids/counting { Total }
 import ../grids/exact_rounding { restore_lost_weights, round_exactly }
@@ -49,12 +49,6 @@ pub fn closest_keeping_shares(weights: [F64], total: Total) -> List<Int> fails B
   if every at, weight in weights { weight == 0.0 or shares[at] > 0 } { return shares }
   if weights.count(weight => weight > 0.0) > total { fail :too_many_to_keep(total) }
   restore_lost_weights(shares, exact_weights(weights), total)
-}
-
-pub spec fn keeps_weights(shares: [Int], weights: [F64]) -> Bool {
-  shares.size == weights.size and every at, weight in weights {
-    if weight > 0.0 { shares[at] >= 1 } else { shares[at] == 0 }
-  }
 }
 
 // A float has 53 bits, so a scaled weight that's as long as that has lost none.
