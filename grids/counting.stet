@@ -2,22 +2,13 @@
 
 must only panic explicitly
 
+part specs/counting, proofs/counting
+
 // Above this, a float can't tell one whole share from the next.
 pub const max_total = 1 << 53
 
 pub type Total = Int where 1 <= it <= max_total
 pub type Parts = Size where it >= 1
-
-// The number of ways to share out any amount below `limit`. Either the amount is below `limit - 1`
-// too, or it's exactly that, and the last part takes whatever the others leave.
-pub spec fn ways_below(parts: Int, limit: Int) -> Int {
-  decreases max(parts, 0) + max(limit, 0)
-  claim result >= 0 and (result > 0) == (limit > 0)
-
-  if limit <= 0 { return 0 }
-  if parts <= 0 { return 1 }
-  ways_below(parts, limit - 1) + ways_below(parts - 1, limit)
-}
 
 // Returns the number of ways to share out exactly `total`, or none if that doesn't fit in a u64.
 pub fn ways_to_share(parts: Parts, total: Total) -> u64? {
@@ -51,10 +42,6 @@ pub type WaysTable {
   claim ways_below(@max_parts, @max_limit) <= u64.max_value()
   claim @max_parts < 1 << 56 and @rows.size == row_count(@max_parts, @max_limit)
   claim every at, row in @rows { is_row(row, at + 4, @max_limit) }
-
-spec fn is_row(row: [u64], parts: Int, max_limit: Int) -> Bool {
-  row.size == max_limit + 1 and every limit, ways in row { ways == ways_below(parts, limit) }
-}
 
 fn row_count(max_parts: Size, max_limit: Total) -> Size {
   if max_limit <= 4 { 0 } else { max(max_parts - 3, 0) }
@@ -106,55 +93,4 @@ inline fn by_formula(parts: Size, limit: Size) -> u64 {
     2 => u64(n * (n + 1) / 2)
     else => u64(n * (n + 1) * (n + 2) / 6)
   }
-}
-
-pub proof fn ways_only_grow(parts: Int, limit: Int, more_parts: Int, higher_limit: Int) {
-  require 0 <= parts <= more_parts, 0 <= limit <= higher_limit
-  decreases more_parts + higher_limit
-  claim ways_below(parts, limit) <= ways_below(more_parts, higher_limit)
-
-  if limit < higher_limit {
-    ways_only_grow(parts, limit, more_parts, higher_limit - 1)
-  } else if parts < more_parts {
-    ways_only_grow(parts, limit, more_parts - 1, higher_limit)
-  }
-}
-
-pub proof fn one_unit_has_a_way_for_each_part(parts: Int) {
-  require parts >= 1
-  decreases parts
-  claim ways_below(parts - 1, 2) == parts and ways_below(parts - 1, 1) == 1
-
-  if parts > 1 { one_unit_has_a_way_for_each_part(parts - 1) }
-}
-
-// A sharing is a row of units and of dividers between parts, and the two can trade places.
-proof fn parts_and_units_swap(parts: Int, units: Int) {
-  require parts >= 0, units >= 0
-  decreases parts + units
-  claim ways_below(parts, units + 1) == ways_below(units, parts + 1)
-
-  if parts > 0 { parts_and_units_swap(parts - 1, units) }
-  if units > 0 { parts_and_units_swap(parts, units - 1) }
-}
-
-proof fn one_more_part(parts: Int, limit: Int) {
-  require parts >= 1, limit >= 0
-  decreases parts + limit
-  claim parts * ways_below(parts, limit) == (limit + parts - 1) * ways_below(parts - 1, limit)
-
-  if limit > 0 { one_more_part(parts, limit - 1) }
-  if parts > 1 { one_more_part(parts - 1, limit) }
-}
-
-proof fn formulas(n: Int) {
-  require n >= 0
-  claim ways_below(1, n) == n
-  claim 2 * ways_below(2, n) == n * (n + 1)
-  claim 6 * ways_below(3, n) == n * (n + 1) * (n + 2)
-
-  // Each formula follows from the one before it.
-  one_more_part(1, n)
-  one_more_part(2, n)
-  one_more_part(3, n)
 }

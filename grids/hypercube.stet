@@ -7,33 +7,14 @@
 
 must not panic
 
+part specs/hypercube, proofs/hypercube
+
 // A larger cube has more than 2^64 codes.
 pub const max_radius = 832_255
 
 pub type Radius = Int where 1 <= it <= max_radius
 pub type Axis = Int where 0 <= it <= 3
 pub data Point { x: Int, y: Int, z: Int, w: Int }
-
-pub spec fn is_on_surface(point: Point, radius: Int) -> Bool {
-  max(max(point.x.abs(), point.y.abs()), max(point.z.abs(), point.w.abs())) == radius
-}
-
-pub spec fn first_largest(point: Point, radius: Int) -> Int {
-  if point.x.abs() == radius { return point.x }
-  if point.y.abs() == radius { return point.y }
-  if point.z.abs() == radius { point.z } else { point.w }
-}
-
-pub spec fn are_opposite(a: Point, b: Point) -> Bool {
-  a.x == -b.x and a.y == -b.y and a.z == -b.z and a.w == -b.w
-}
-
-pub spec fn exact_count(radius: Int) -> Int { 32 * radius * radius * radius + 8 * radius }
-
-// The codes fit in `bits`, and those of the next larger cube don't.
-pub spec fn is_finest(radius: Int, bits: Size) -> Bool {
-  exact_count(radius) <= 1 << bits < exact_count(radius + 1)
-}
 
 pub fn code_count(radius: Radius) -> u64 {
   claim result == exact_count(radius)
@@ -121,31 +102,4 @@ fn kept_at(face: Axis, place: Int, radius: Radius) -> [Int; 3] {
     rest % base(face, 1, radius) - reach(face, 1, radius),
     place % base(face, 2, radius) - reach(face, 2, radius),
   ]
-}
-
-pub proof fn opposites_share_a_code(a: Point, b: Point, radius: Radius) {
-  require is_on_surface(a, radius), are_opposite(a, b)
-  claim code_of(a, radius) == code_of(b, radius)
-}
-
-pub proof fn point_survives(point: Point, radius: Radius) {
-  require is_on_surface(point, radius)
-
-  spec back = point_at(code_of(point, radius), radius)
-  claim back == point or are_opposite(back, point)
-}
-
-pub proof fn code_survives(code: u64, radius: Radius) {
-  require code < code_count(radius)
-  claim code_of(point_at(code, radius), radius) == code
-}
-
-proof fn digit_comes_back(rest: Int, digit: Int, radix: Int) {
-  require rest >= 0, 0 <= digit < radix
-  claim (rest * radix + digit) / radix == rest and (rest * radix + digit) % radix == digit
-}
-
-proof fn quotient_is_below(number: Int, limit: Int, radix: Int) {
-  require radix > 0, 0 <= number < limit * radix
-  claim 0 <= number / radix < limit
 }

@@ -5,22 +5,13 @@
 
 must not panic
 
+part specs/octahedron
+
 // A larger octahedron has more than 2^64 points.
 pub const max_radius = (1 << 31) - 1
 
 pub type Radius = Int where 1 <= it <= max_radius
 pub data Point { x: Int, y: Int, z: Int }
-
-pub spec fn is_on_surface(point: Point, radius: Int) -> Bool {
-  point.x.abs() + point.y.abs() + point.z.abs() == radius
-}
-
-pub spec fn exact_count(radius: Int) -> Int { 4 * radius * radius + 2 }
-
-// The codes fit in `bits`, and those of the next larger octahedron don't.
-pub spec fn is_finest(radius: Int, bits: Size) -> Bool {
-  exact_count(radius) <= 1 << bits < exact_count(radius + 1)
-}
 
 pub fn point_count(radius: Radius) -> u64 {
   claim result == exact_count(radius)
@@ -73,14 +64,4 @@ pub fn point_at(code: u64, radius: Radius) -> Point {
     2 => Point { x: -along, y: -across, z }
     else => Point { x: across, y: -along, z }
   }
-}
-
-pub proof fn point_survives(point: Point, radius: Radius) {
-  require is_on_surface(point, radius)
-  claim point_at(code_of(point, radius), radius) == point
-}
-
-pub proof fn code_survives(code: u64, radius: Radius) {
-  require code < point_count(radius)
-  claim code_of(point_at(code, radius), radius) == code
 }
