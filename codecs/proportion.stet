@@ -5,8 +5,7 @@ must only panic explicitly
 part specs/proportion
 
 import ../grids/counting { Parts, Total, max_total, ways_below, ways_to_share }
-import ../grids/exact_rounding { worst_gap }
-import ../grids/keeping { is_preferred, is_settled }
+import ../grids/exact_rounding { is_preferred, is_settled, settled_is_best, worst_gap }
 import ../grids/rounding { favors_earlier, is_closest }
 import ../grids/search { last_fitting }
 import ../grids/simplex { Simplex, first_code, is_sharing }

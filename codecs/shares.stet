@@ -8,8 +8,7 @@ must only panic explicitly
 part specs/shares, proofs/shares
 
 import ../grids/counting { Total }
-import ../grids/exact_rounding { restore_lost_weights, round_exactly }
-import ../grids/keeping { is_settled }
+import ../grids/exact_rounding { is_settled, restore_lost_weights, round_exactly }
 import ../grids/rounding { Weight, favors_earlier, is_closest, round_to_shares, shortfall, sum_of }
 import ./problems { BadValue }
 import ./scaling { Width, are_weights, exact_sizes, exact_weights, is_scaling, whole_weights }

@@ -2,13 +2,12 @@
 
 must only panic explicitly
 
+part specs/exact_rounding, proofs/exact_rounding
+
 import big { Integer, Nat, power }
 import ./counting { Total }
 import ./floats { smallest_error }
-import ./keeping { is_settled }
 import ./rounding { favors_earlier, is_closest, shortfall }
-
-pub spec fn values_of(numbers: [Integer]) -> [Int] { numbers.map(number => number.value()) }
 
 pub fn round_exactly(weights: [Integer], total: Total) -> List<Int> {
   proved require values_of(weights).sum() > 0, every weight in weights { weight.value() >= 0 }
@@ -90,7 +89,7 @@ pub fn restore_lost_weights(closest: [Int], weights: [Integer], total: Total) ->
     invariant every i, share in shares { share >= 0 and (share == 0 or weights[i].value() > 0) }
 
     if shares[at] > 0 or weight.is_zero() { continue }
-    proof keeping.a_unit_is_spare(shares, values_of(weights), at)
+    proof a_unit_is_spare(shares, values_of(weights), at)
     giver = find_giver(shares, weights, whole, total)
     shares[giver] -= 1
     shares[at] = 1
@@ -190,25 +189,4 @@ fn find_largest(numbers: [Integer]) -> Size {
   }
 
   largest
-}
-
-proof fn stays_within_total(share: Int, weight: Int, whole: Int, total: Total) {
-  require whole > 0, weight <= whole, shortfall(share, weight, whole, total) >= 0
-  claim share <= total
-}
-
-proof fn quotient_fits(above: Int, below: Int, above_bits: Int, below_bits: Int) {
-  require 0 <= above < power(2, above_bits), below_bits > 0, power(2, below_bits - 1) <= below
-  claim above * power(2, below_bits + 62) / (below * power(2, above_bits)) < 1 << 63
-
-  power_is_shift(below_bits - 1)
-  power_is_shift(below_bits + 62)
-  shift_of_sum(below_bits - 1, 63)
-}
-
-pub proof fn power_is_shift(count: Int) {
-  require count >= 0
-  claim power(2, count) == 1 << count
-
-  if count > 0 { power_is_shift(count - 1) }
 }

@@ -33,7 +33,7 @@ pub proof fn kept_shares_are_closest(codec: ProportionCodec, weights: [F64], oth
   }
 
   if codec.encode(weights) returns code {
-    keeping.settled_is_best(codec.decode(code), others, exact_sizes(weights), codec.total())
+    settled_is_best(codec.decode(code), others, exact_sizes(weights), codec.total())
   }
 }
 

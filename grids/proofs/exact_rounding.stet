@@ -1,41 +1,30 @@
-// Says what it means for shares to be the closest that keep every weight. Only claims use this.
+// Lemmas for the claims in exact_rounding.stet.
 
-import ./rounding { shortfall }
+part of exact_rounding
 
-// No share is a unit over its exact part. Moving a unit from a share that has one to spare would
-// bring them no closer, and moving it to an earlier share would take them further off.
-pub spec fn is_settled(shares: [Int], weights: [Int], total: Int) -> Bool {
-  whole = weights.sum()
-  shares.size == weights.size and every i, weight in weights {
-    short = shortfall(shares[i], weight, whole, total)
-    short > -whole and every j, other in weights {
-      shares[j] <= 1 or short - shortfall(shares[j], other, whole, total) + Int(i < j) <= whole
-    }
-  }
+proof fn stays_within_total(share: Int, weight: Int, whole: Int, total: Total) {
+  require whole > 0, weight <= whole, shortfall(share, weight, whole, total) >= 0
+  claim share <= total
 }
 
-// The sum of squared differences from the exact parts, times the square of `whole`.
-pub spec fn squared_distance(shares: [Int], weights: [Int], whole: Int, total: Int) -> Int {
-  require shares.size <= weights.size
+proof fn quotient_fits(above: Int, below: Int, above_bits: Int, below_bits: Int) {
+  require 0 <= above < power(2, above_bits), below_bits > 0, power(2, below_bits - 1) <= below
+  claim above * power(2, below_bits + 62) / (below * power(2, above_bits)) < 1 << 63
 
-  share = shares.last() else return 0
-  short = shortfall(share, weights[shares.size - 1], whole, total)
-  squared_distance(shares[..shares.size - 1], weights, whole, total) + short * short
+  power_is_shift(below_bits - 1)
+  power_is_shift(below_bits + 62)
+  shift_of_sum(below_bits - 1, 63)
 }
 
-// The shares are at least as close as the others. They're closer if the others have the larger
-// share at the first part where they differ.
-pub spec fn is_preferred(shares: [Int], others: [Int], weights: [Int], total: Int) -> Bool {
-  if shares.size != weights.size or others.size != weights.size { return false }
-  distance = squared_distance(shares, weights, weights.sum(), total)
-  other_distance = squared_distance(others, weights, weights.sum(), total)
-  distance <= other_distance and every at in 0..shares.size {
-    if shares[..at] == others[..at] and shares[at] < others[at] { distance < other_distance }
-  }
+pub proof fn power_is_shift(count: Int) {
+  require count >= 0
+  claim power(2, count) == 1 << count
+
+  if count > 0 { power_is_shift(count - 1) }
 }
 
 // If there's a unit for each weight and one weight has none, some share has two.
-pub proof fn a_unit_is_spare(shares: [Int], weights: [Int], lost: Int) {
+proof fn a_unit_is_spare(shares: [Int], weights: [Int], lost: Int) {
   require shares.size == weights.size
   require every at, share in shares { share == 0 or weights[at] > 0 }
   require lost >= 0, lost >= shares.size or (shares[lost] == 0 and weights[lost] > 0)
