@@ -2,7 +2,7 @@
 
 must not panic
 
-part proofs/codes
+part specs/codes, proofs/codes
 
 import cursor/low_bits { Writer, bit_at, number_at }
 import ../codecs/budget { Bits, bits_for }
@@ -16,33 +16,6 @@ pub type Codes {
   pub readonly code_count: u64,
 } where code_count > 0
   claim is_filled_out(@bytes, @count * bits_for(@code_count))
-
-// The bytes are just enough for the bits that are used, and the rest of their bits are zeros.
-pub spec fn is_filled_out(bytes: [u8], used: Int) -> Bool {
-  0 <= 8 * bytes.size - used < 8 and number_at(bytes, used, 8 * bytes.size - used) == 0
-}
-
-pub spec fn code_in(bytes: [u8], index: Int, width: Int) -> Int {
-  number_at(bytes, index * width, width)
-}
-
-pub spec fn holds_codes(bytes: [u8], codes: [u64], width: Int) -> Bool {
-  is_filled_out(bytes, codes.size * width)
-    and every index, code in codes { code_in(bytes, index, width) == code }
-}
-
-// There's only one way to write a list of codes.
-pub proof fn same_codes_same_bytes(a: [u8], b: [u8], count: Size, width: Bits) {
-  require is_filled_out(a, count * width), is_filled_out(b, count * width)
-  require every index in 0..count { code_in(a, index, width) == code_in(b, index, width) }
-  claim a == b
-
-  same_codes_same_bits(a, b, count, width)
-  same_number_same_bits(a, b, count * width, 8 * a.size - count * width)
-  prove every at in 0..a.size { a[at] == b[at] } by {
-    low_bits.same_bits_give_same_number(a, 8 * at, b, 8 * at, 8)
-  }
-}
 
 pub fn encode_all<T>(items: [T], encode: fn(T) -> u64 fails BadValue) -> List<u64> fails BadItem {
   claim succeeds == every item in items { encode(item) succeeds }
@@ -118,10 +91,6 @@ pub fn Codes.open(bytes: [u8], count: Size, code_count: u64) -> Codes fails BadP
   if filling >= 8 { fail :too_many_bytes }
   if field_at(bytes, used, filling) != 0 { fail :filling_not_zero }
   Codes { bytes, count, code_count }
-}
-
-pub spec fn Codes.is_spare(self, index: Int) -> Bool {
-  code_in(@bytes, index, bits_for(@code_count)) >= @code_count
 }
 
 pub fn Codes.refuse_spares(self) fails BadPack {

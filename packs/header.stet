@@ -3,6 +3,8 @@
 
 must not panic
 
+part specs/header
+
 import leb128 { encoding }
 import ./problems { BadPack }
 
@@ -16,14 +18,6 @@ pub table PackKind | byte: u8 {
 pub fn PackKind.of_bytes(bytes: [u8]) -> PackKind fails BadPack {
   byte = bytes.first() else fail :too_few_bytes
   PackKind.all.first_where(kind => kind.byte == byte) else fail :unknown_kind(byte)
-}
-
-// Each number in turn, seven bits to a byte.
-pub spec fn encodings(numbers: [Int]) -> [u8] {
-  require every number in numbers { number >= 0 }
-
-  last = numbers.last() else return []
-  encodings(numbers[..numbers.size - 1]) + encoding(last)
 }
 
 pub fn write_header(kind: PackKind, numbers: [Size]) -> List<u8> {

@@ -5,6 +5,8 @@
 
 must only panic explicitly
 
+part specs/proportions
+
 import ../codecs/budget { Bits, bits_for }
 import ../codecs/problems { BadItem, BadSetup }
 import ../codecs/proportion { ProportionCodec }
@@ -13,7 +15,7 @@ import ../grids/counting { Parts }
 import ../grids/simplex { same_code_same_shares }
 import ./codes { Codes, code_in, encode_all, same_codes_same_bytes, write_codes }
 import ./header { encodings, read_header, write_header }
-import ./layout { holds_items, is_laid_out }
+import ./specs/layout { holds_items, is_laid_out }
 import ./problems as pack_problems { BadIndex, BadPack }
 import ./tolerance { is_within, smallest_budget }
 
@@ -112,71 +114,4 @@ pub fn ProportionPack.values(self) -> List<List<Int>> {
   claim every index, value in result { value == @value_at(index) }
 
   List.filled_by(@count(), index => @codec.decode_lossy(@codes.written_at(index)))
-}
-
-pub spec fn is_same(a: ProportionCodec, b: ProportionCodec) -> Bool {
-  a.parts() == b.parts() and a.total() == b.total()
-}
-
-pub spec fn specified_header(codec: ProportionCodec, count: Int) -> [u8] {
-  require count >= 0
-
-  [u8(3)] + encodings([codec.parts(), codec.total(), count])
-}
-
-pub spec fn is_pack_of(bytes: [u8], codec: ProportionCodec, lists: [List<F64>]) -> Bool {
-  header = specified_header(codec, lists.size)
-  lists.size <= 1 << 56
-    and holds_items(bytes, header, lists, codec.bits(), weights => codec.encode(weights))
-    and every index in 0..lists.size {
-      code_in(bytes[header.size..], index, codec.bits()) < codec.code_count()
-    }
-}
-
-pub spec fn are_all_weights(parts: Int, lists: [List<F64>]) -> Bool {
-  every weights in lists { weights.size == parts and are_weights(weights) }
-}
-
-pub spec fn keeps_tolerance(parts: Int, bits: Int, lists: [List<F64>], fraction: F64) -> Bool {
-  1 <= parts <= 1 << 56
-    and 0 <= bits <= 64
-    and parts <= 1 << bits
-    and are_all_weights(parts, lists)
-    and ProportionCodec.with_bits(parts, bits) returns codec
-    and is_within(lists, fraction, weights => codec.error(weights))
-}
-
-// What's packed opens with the same codec and count, and each item is what it would be alone.
-pub proof fn lists_survive(bytes: [u8], codec: ProportionCodec, lists: [List<F64>]) {
-  require is_pack_of(bytes, codec, lists)
-
-  claim ProportionPack.open(bytes) succeeds
-
-  spec pack = ProportionPack.open(bytes)
-  claim is_same(pack.codec(), codec) and pack.count() == lists.size
-  claim every index, weights in lists {
-    pack.code_at(index) == codec.encode(weights)
-      and pack.value_at(index) == codec.decode(codec.encode(weights))
-  } by {
-    same_code_same_shares(
-      pack.value_at(index),
-      codec.decode(codec.encode(weights)),
-      codec.total(),
-      codec.parts(),
-    )
-  }
-}
-
-// Bytes that open are the pack of any lists that get their codes.
-pub proof fn bytes_survive(bytes: [u8], again: [u8], lists: [List<F64>]) {
-  require ProportionPack.open(bytes) returns pack
-    and is_pack_of(again, pack.codec(), lists)
-    and pack.count() == lists.size
-    and every index, weights in lists { pack.codec().encode(weights) == pack.code_at(index) }
-
-  claim again == bytes
-
-  spec opened = ProportionPack.open(bytes)
-  spec body = again[specified_header(opened.codec, opened.count()).size..]
-  same_codes_same_bytes(body, opened.codes.bytes, opened.count(), opened.codec.bits())
 }

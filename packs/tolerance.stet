@@ -5,23 +5,10 @@
 
 must only panic explicitly
 
+part specs/tolerance
+
 import ../codecs/budget { Bits, max_bits }
 import ../codecs/problems { BadItem, BadSetup, BadValue }
-
-pub spec fn is_within<Item: Exact>(
-  items: [Item],
-  limit: F64,
-  error_of: fn(Item) -> F64 fails BadValue,
-) -> Bool {
-  limit >= 0.0 and every item in items { error_of(item) returns error and not (error > limit) }
-}
-
-// A bare `fails` won't do here. Only as the condition of an `if` does it say that the call ends,
-// which a proof has to know before it can use that call's claims.
-spec fn is_refused<Item: Exact>(item: Item, error_of: fn(Item) -> F64 fails BadValue) -> Bool {
-  if error_of(item) fails { return true }
-  false
-}
 
 // Returns the smallest budget, from `fewest_bits` up, at which no item's error is above the
 // tolerance. Each is tried in turn, since a larger one can be worse for a given list. If none will
@@ -178,10 +165,6 @@ data Pass {
   worst: F64,
   worst_index: Size? = none,
   misses: List<Size> = [],
-}
-
-spec fn Pass.has_indexes_below(self, count: Int) -> Bool {
-  (if @worst_index is some(at) { at < count }) and every index in @misses { index < count }
 }
 
 // Reads the items from `start` up to `end`, or until the pass has all the misses that it may find.

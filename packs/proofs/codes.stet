@@ -2,6 +2,19 @@
 
 part of codes
 
+// There's only one way to write a list of codes.
+pub proof fn same_codes_same_bytes(a: [u8], b: [u8], count: Size, width: Bits) {
+  require is_filled_out(a, count * width), is_filled_out(b, count * width)
+  require every index in 0..count { code_in(a, index, width) == code_in(b, index, width) }
+  claim a == b
+
+  same_codes_same_bits(a, b, count, width)
+  same_number_same_bits(a, b, count * width, 8 * a.size - count * width)
+  prove every at in 0..a.size { a[at] == b[at] } by {
+    low_bits.same_bits_give_same_number(a, 8 * at, b, 8 * at, 8)
+  }
+}
+
 spec fn has_written(writer: Writer, codes: [u64], width: Int) -> Bool {
   writer.position() == codes.size * width
     and every index, code in codes { writer.number_at(index * width, width) == code }

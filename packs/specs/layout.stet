@@ -1,7 +1,7 @@
 // What the bytes of every kind of pack have in common: a header, and then a code for each item.
 
-import ../codecs/problems { BadValue }
-import ./codes { code_in, is_filled_out }
+import ../../codecs/problems { BadValue }
+import ../codes { code_in, is_filled_out }
 
 // The bytes have this header, and then room for that many codes, whatever those are.
 pub spec fn is_laid_out(bytes: [u8], header: [u8], count: Int, width: Int) -> Bool {
