@@ -16,7 +16,7 @@ import ./report { Report, is_report_on, measure }
 
 pub type DirectionCodec { radius: Radius }
   // No finer grid has codes of the same width, so the width says which codec this is.
-  claim octahedron.is_finest(@radius, bits_for(octahedron.point_count(@radius)))
+  claim octahedron.is_finest(@radius, bits_for(octahedron.code_count(@radius)))
 
 // Returns the finest codec whose codes fit in `bits`, which can be from 3 to 64.
 pub fn DirectionCodec.with_bits(bits: Int) -> DirectionCodec fails BadSetup {
@@ -25,7 +25,7 @@ pub fn DirectionCodec.with_bits(bits: Int) -> DirectionCodec fails BadSetup {
     result.bits() <= bits and octahedron.is_finest(result.radius, bits)
   }
 
-  check_budget(bits, octahedron.point_count(1))
+  check_budget(bits, octahedron.code_count(1))
   DirectionCodec { radius: largest_radius(bits) }
 }
 
@@ -45,7 +45,7 @@ pub fn DirectionCodec.with_tolerance(radians: F64) -> DirectionCodec fails BadSe
 }
 
 // The codes run from 0 to one less than this.
-pub fn DirectionCodec.code_count(self) -> u64 { octahedron.point_count(@radius) }
+pub fn DirectionCodec.code_count(self) -> u64 { octahedron.code_count(@radius) }
 
 // The width of a code. Passing it to `with_bits` gives this codec again.
 pub fn DirectionCodec.bits(self) -> Bits { bits_for(@code_count()) }
@@ -133,11 +133,11 @@ pub fn DirectionCodec.report(self, directions: [Vec3<F64>]) -> Report fails BadI
 fn largest_radius(bits: Bits) -> Radius {
   proved require bits >= 3
 
-  spec width = bits_for(octahedron.point_count(result))
+  spec width = bits_for(octahedron.code_count(result))
   claim octahedron.is_finest(result, bits)
   claim width <= bits and octahedron.is_finest(result, width)
 
-  last_fitting(1, octahedron.max_radius, r => bits_for(octahedron.point_count(r)) <= bits)
+  last_fitting(1, octahedron.max_radius, r => bits_for(octahedron.code_count(r)) <= bits)
 }
 
 // Divides by the largest component, so that later sums and squares neither overflow nor vanish.

@@ -42,7 +42,8 @@ BadValue is Shown {
   }
 }
 
-// The first item in a report's data that can't be packed.
+// The first item that can't be packed, in a list that was given to `report`, `write` or
+// `write_within`.
 pub data BadItem { index: Size, problem: BadValue }
 
 BadItem is Shown {

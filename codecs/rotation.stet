@@ -10,7 +10,7 @@ part specs/rotation, proofs/rotation
 
 import vectors { Vec3, vec3 }
 import extra/space { Quat }
-import ../grids/hypercube { Axis, Point, Radius }
+import ../grids/hypercube { Point, Radius }
 import ../grids/search { last_fitting }
 import ./angles { error_between }
 import ./budget { Bits, bits_for, check_budget, max_bits }

@@ -13,7 +13,7 @@ part specs/hypercube, proofs/hypercube
 pub const max_radius = 832_255
 
 pub type Radius = Int where 1 <= it <= max_radius
-pub type Axis = Int where 0 <= it <= 3
+type Axis = Int where 0 <= it <= 3
 pub data Point { x: Int, y: Int, z: Int, w: Int }
 
 pub fn code_count(radius: Radius) -> u64 {

@@ -13,7 +13,7 @@ pub const max_radius = (1 << 31) - 1
 pub type Radius = Int where 1 <= it <= max_radius
 pub data Point { x: Int, y: Int, z: Int }
 
-pub fn point_count(radius: Radius) -> u64 {
+pub fn code_count(radius: Radius) -> u64 {
   claim result == exact_count(radius)
 
   4 * u64(radius * radius) + 2
@@ -21,7 +21,7 @@ pub fn point_count(radius: Radius) -> u64 {
 
 pub fn code_of(point: Point, radius: Radius) -> u64 {
   proved require is_on_surface(point, radius)
-  claim result < point_count(radius)
+  claim result < code_count(radius)
 
   Point { x, y, z } = point
   if x == 0 and y == 0 {
@@ -44,7 +44,7 @@ pub fn code_of(point: Point, radius: Radius) -> u64 {
 }
 
 pub fn point_at(code: u64, radius: Radius) -> Point {
-  proved require code < point_count(radius)
+  proved require code < code_count(radius)
   claim is_on_surface(result, radius)
 
   if code < 2 {

@@ -12,11 +12,11 @@ test "the codes of a small octahedron are exactly its points" {
     }
   }
 
-  expect codes.sorted() == List.filled_by(Int(point_count(radius)), i => u64(i))
+  expect codes.sorted() == List.filled_by(Int(code_count(radius)), i => u64(i))
 }
 
 test "the last code of the largest octahedron fits in 64 bits" {
-  last = point_count(max_radius) - 1
+  last = code_count(max_radius) - 1
   expect last == 0xffff_fffc_0000_0005
   expect point_at(last, max_radius) == Point { x: 0, y: -1, z: 1 - max_radius }
 }

@@ -14,8 +14,8 @@ import ../codecs/direction { DirectionCodec, bits_rebuild_the_codec, is_directio
 import ../codecs/problems { BadItem, BadSetup }
 import ./codes { Codes, encode_all, same_codes_same_bytes, write_codes }
 import ./header { encodings, read_header, write_header }
-import ./specs/layout { holds_items, is_laid_out }
 import ./problems as pack_problems { BadIndex, BadPack }
+import ./specs/layout { holds_items, is_laid_out }
 import ./tolerance { is_within, smallest_budget }
 
 // An opened pack. It keeps a copy of the bytes, and decodes an item when that's asked for.

@@ -7,7 +7,7 @@ must only panic explicitly
 
 part specs/proportions
 
-import ../codecs/budget { Bits, bits_for }
+import ../codecs/budget { bits_for }
 import ../codecs/problems { BadItem, BadSetup }
 import ../codecs/proportion { ProportionCodec }
 import ../codecs/scaling { are_weights }
@@ -15,8 +15,8 @@ import ../grids/counting { Parts }
 import ../grids/simplex { same_code_same_shares }
 import ./codes { Codes, code_in, encode_all, same_codes_same_bytes, write_codes }
 import ./header { encodings, read_header, write_header }
-import ./specs/layout { holds_items, is_laid_out }
 import ./problems as pack_problems { BadIndex, BadPack }
+import ./specs/layout { holds_items, is_laid_out }
 import ./tolerance { is_within, smallest_budget }
 
 // An opened pack. It keeps a copy of the bytes, and decodes an item when that's asked for.
@@ -82,7 +82,7 @@ pub fn ProportionPack.open_lossy(bytes: [u8]) -> ProportionPack fails BadPack {
 
   claim every codec: ProportionCodec, count: Size {
     if is_laid_out(bytes, specified_header(codec, count), count, codec.bits()) {
-      succeeds and is_same(result.codec, codec) and result.count() == count
+      succeeds and same_parts_and_total(result.codec, codec) and result.count() == count
     }
   }
 

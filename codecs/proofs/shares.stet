@@ -14,7 +14,7 @@ spec fn wins_by(margin: Int, shares: [Int], weights: [Int], total: Int) -> Bool 
 }
 
 // The exact number, times 2^60 / step, is from `scaled` to `scaled + loss`.
-spec fn is_within(loss: Int, scaled: Int, exact: Int, step: Int) -> Bool {
+spec fn loses_at_most(loss: Int, scaled: Int, exact: Int, step: Int) -> Bool {
   scaled * step <= exact * (1 << 60) <= (scaled + loss) * step
 }
 
@@ -32,7 +32,7 @@ proof fn lost_bits_change_nothing(shares: [Int], scaled: [Weight], weights: [F64
   prove every width: Width {
     if is_scaling(scaled, weights, width) { wins_by(0, shares, exact, total) }
   } by {
-    prove every at in 0..scaled.size { is_within(loss, scaled[at], exact[at], 1 << width) } by {
+    prove every at in 0..scaled.size { loses_at_most(loss, scaled[at], exact[at], 1 << width) } by {
       scaling.loses_under_one(weights[at], width)
     }
 
@@ -50,7 +50,7 @@ proof fn margin_covers_loss(
 ) {
   require step > 0, loss >= 0, exact.size == scaled.size
   require every share in shares { 0 <= share <= total }
-  require every at in 0..scaled.size { is_within(loss, scaled[at], exact[at], step) }
+  require every at in 0..scaled.size { loses_at_most(loss, scaled[at], exact[at], step) }
   require wins_by(loss * (scaled.size + 1) * total, shares, scaled, total)
   claim wins_by(0, shares, exact, total)
 
@@ -77,7 +77,7 @@ proof fn margin_covers_loss(
 // Each triple is two shortfalls and the whole.
 proof fn gap_survives(scaled: (Int, Int, Int), exact: (Int, Int, Int), loss: Int, step: Int) {
   require step > 0, scaled.2 * step <= exact.2 * (1 << 60)
-  require is_within(loss, scaled.0, exact.0, step), is_within(loss, scaled.1, exact.1, step)
+  require loses_at_most(loss, scaled.0, exact.0, step), loses_at_most(loss, scaled.1, exact.1, step)
   claim if -scaled.2 < scaled.0 < scaled.2 - loss { exact.0.abs() < exact.2 }
   claim if scaled.0 - scaled.1 + loss <= scaled.2 { exact.0 - exact.1 <= exact.2 }
   claim if scaled.0 - scaled.1 + loss < scaled.2 { exact.0 - exact.1 < exact.2 }
@@ -93,9 +93,9 @@ proof fn shortfall_moves_little(
   step: Int,
 ) {
   require step > 0, 0 <= share <= total, loss >= 0, 0 <= at < scaled.size, exact.size == scaled.size
-  require is_within(loss, scaled[at], exact[at], step)
-  require is_within(loss * scaled.size, scaled.sum(), exact.sum(), step)
-  claim is_within(
+  require loses_at_most(loss, scaled[at], exact[at], step)
+  require loses_at_most(loss * scaled.size, scaled.sum(), exact.sum(), step)
+  claim loses_at_most(
     loss * (scaled.size + 1) * total,
     shortfall(share, scaled[at], scaled.sum(), total) - loss * scaled.size * total,
     shortfall(share, exact[at], exact.sum(), total),
@@ -105,8 +105,8 @@ proof fn shortfall_moves_little(
 
 proof fn losses_add_up(scaled: [Int], exact: [Int], loss: Int, step: Int) {
   require exact.size == scaled.size
-  require every at in 0..scaled.size { is_within(loss, scaled[at], exact[at], step) }
-  claim is_within(loss * scaled.size, scaled.sum(), exact.sum(), step)
+  require every at in 0..scaled.size { loses_at_most(loss, scaled[at], exact[at], step) }
+  claim loses_at_most(loss * scaled.size, scaled.sum(), exact.sum(), step)
 
   if scaled.size > 0 {
     losses_add_up(scaled[..scaled.size - 1], exact[..exact.size - 1], loss, step)

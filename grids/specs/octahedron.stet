@@ -19,6 +19,6 @@ pub proof fn point_survives(point: Point, radius: Radius) {
 }
 
 pub proof fn code_survives(code: u64, radius: Radius) {
-  require code < point_count(radius)
+  require code < code_count(radius)
   claim code_of(point_at(code, radius), radius) == code
 }

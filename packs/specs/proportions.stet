@@ -2,7 +2,9 @@
 
 part of proportions
 
-pub spec fn is_same(a: ProportionCodec, b: ProportionCodec) -> Bool {
+// Such codecs decode alike. They may differ in whether they keep small weights, since a pack
+// doesn't record that.
+pub spec fn same_parts_and_total(a: ProportionCodec, b: ProportionCodec) -> Bool {
   a.parts() == b.parts() and a.total() == b.total()
 }
 
@@ -34,14 +36,15 @@ pub spec fn keeps_tolerance(parts: Int, bits: Int, lists: [List<F64>], fraction:
     and is_within(lists, fraction, weights => codec.error(weights))
 }
 
-// What's packed opens with the same codec and count, and each item is what it would be alone.
+// What's packed opens with the same parts, total and count, and each item is what it would be
+// alone.
 pub proof fn lists_survive(bytes: [u8], codec: ProportionCodec, lists: [List<F64>]) {
   require is_pack_of(bytes, codec, lists)
 
   claim ProportionPack.open(bytes) succeeds
 
   spec pack = ProportionPack.open(bytes)
-  claim is_same(pack.codec(), codec) and pack.count() == lists.size
+  claim same_parts_and_total(pack.codec(), codec) and pack.count() == lists.size
   claim every index, weights in lists {
     pack.code_at(index) == codec.encode(weights)
       and pack.value_at(index) == codec.decode(codec.encode(weights))
