@@ -33,14 +33,13 @@ None.
 - A total is at most 2^53, where floats stop telling whole shares apart. So two parts use at most 54
   bits of a budget, and one part uses none.
 - A list can have up to 2^56 parts. Making or refusing a codec takes at most a few megabytes and
-  milliseconds, whatever its size. `decode` returns a number for each part, so if the number of parts
-  comes from outside, check it before decoding.
+  milliseconds, whatever its size. `decode` returns a number for each part, so if the number of
+  parts comes from outside, check it before decoding.
 - If two codes are equally close, a direction gets the grid point with the smaller |y|, and then the
-  smaller |x|, so (1, 1, 0) in 3 bits becomes (1, 0, 0). A rotation gets the one whose kept components
-  are smaller, comparing from w back to x. Distances are floats, so rounding can settle an exact tie
-  first, as for (1, 4, 4) in 6 bits, or pick the further of two codes that differ by a few times
-  1e-16 radians, as for (-6, 5, 7) in 62 bits.
-- A decoded quaternion is the form whose largest component is positive (the first, in a tie).
+  smaller |x|, so (1, 1, 0) in 3 bits becomes (1, 0, 0). A rotation gets the one whose kept
+  components are smaller, comparing from w back to x. Distances are floats, so rounding can settle
+  an exact tie first, as for (1, 4, 4) in 6 bits, or pick the further of two codes that differ by a
+  few times 1e-16 radians, as for (-6, 5, 7) in 62 bits.
 - For proportions, `max_error()` adds 4.4e-16 for each part, so that it still holds once shares are
   divided into floats. So `with_tolerance` refuses 0 even for one part.
 - A list is only refused for having too many weights to keep if nothing else is wrong with it.

@@ -1,11 +1,68 @@
 # packed_units
 
-Packs unit directions, rotations and lists of proportions into integer codes of up to 64 bits. You
-name a budget or a tolerance, and what you decode is always valid: a unit vector, a unit quaternion,
-or whole shares that add up exactly. A whole list can go into a [pack](#packs), which is bytes that
-say how to read them.
+This Stet package stores unit directions, rotations and lists of proportions in few bits, for data
+such as a mesh's normals, an animation's joints or a terrain's blend weights. You say how many bits
+you can spare, or how much error you can accept, and each value becomes an integer code of up to 64
+bits. What you read back is always valid: it's a unit vector, a unit quaternion, or whole shares
+that add up exactly.
 
-Add it to a Stet program with `stet add DIR local/packed_units`, where DIR is this folder.
+## Pack a list and read it back
+
+This program is demo/track.stet. It packs four rotations in the fewest bits that keep each one
+within a quarter of a degree, and then opens the bytes again.
+
+```stet
+import packed_units { RotationPack }
+import vectors { vec3 }
+import extra/space { Quat }
+
+fn main() {
+  track = [0.0, 100.0, 200.0, 300.0].map(degrees => {
+    Quat.from_rotation_vector(vec3(0.0, 0.0, degrees.to_radians()))
+  })
+
+  bytes = RotationPack.write_within(track, F64(0.25).to_radians())
+
+  pack = RotationPack.open(bytes)
+  Console.print("{pack.count()} rotations of {pack.codec().bits()} bits take {bytes.size} bytes.")
+  for frame, rotation in pack.values() {
+    Console.print("{components(track[frame])} comes back as {components(rotation)}")
+  }
+}
+
+fn components(rotation: Quat<F64>) -> Text {
+  "({rotation.parts.map(part => part.to_fixed(3)).join(", ")})"
+}
+```
+
+Run it from this folder:
+
+```console
+$ stet run demo/track.stet
+4 rotations of 24 bits take 15 bytes.
+(0.000, 0.000, 0.000, 1.000) comes back as (0.000, 0.000, 0.000, 1.000)
+(0.000, 0.000, 0.766, 0.643) comes back as (0.000, 0.000, 0.767, 0.642)
+(0.000, 0.000, 0.985, -0.174) comes back as (0.000, 0.000, 0.985, -0.172)
+(0.000, 0.000, 0.500, -0.866) comes back as (0.000, 0.000, -0.498, 0.867)
+```
+
+**A rotation comes back in the form whose largest component is positive.** The quaternions q and -q
+are the same rotation, and they get the same code. If components tie for the largest, the first of
+them in (x, y, z, w) is the positive one. So a decoded track can change sign between frames, as the
+last frame does here. Before you blend two frames, negate one if their dot product is negative.
+
+To use the package in a program of your own, run `stet add DIR local/packed_units` in your project,
+where DIR is this folder. Then write `import local/packed_units`, as the examples below do.
+
+It's proved that what you read back is valid, that a pack opens with the codes that were written,
+and that no bytes can crash opening. That a value really comes back within a tolerance is only
+tested. [What's proved](#whats-proved) and [What's only tested](#whats-only-tested) give the
+details.
+
+## Codecs
+
+A codec turns one value into a code, and back. You make one from a budget, which is the most bits
+that a code may take, or from a tolerance, which is the largest error that you accept.
 
 ```stet
 import extra/space { Quat }
@@ -26,23 +83,22 @@ fn main() {
 }
 ```
 
-demo/main.stet is a longer example. Build it with `stet build demo/main.stet -o tmp/demo`.
+`stet run demo/main.stet` runs a longer example.
 
-## Calls
+`DirectionCodec`, `RotationCodec` and `ProportionCodec` all have the calls below.
+`ProportionCodec`'s constructors take the number of parts first.
 
-All three codecs have these. `ProportionCodec`'s constructors take the number of parts first.
-
-| Call | What it gives |
+| Call | What it does |
 |-|-|
-| `with_bits(bits)` | The finest codec that fits. Directions need at least 3 bits, and rotations 6. |
-| `with_tolerance(error)` | The codec with the fewest bits whose `max_error()` is within that. |
-| `encode(value)` | The closest code. The value is scaled to unit length, or to a sum of one, for you. |
-| `decode(code)` | The value. It fails for a code from `code_count()` up, which no encoder writes. |
-| `decode_lossy(code)` | A valid value for any number, by wrapping it around `code_count()`. |
-| `bits()`, `code_count()` | The width of a code, which can be under the budget, and how many are in use. |
-| `max_error()` | A bound on the error of any value. |
-| `error(value)` | How far off one value comes back. |
-| `report(values)` | The `worst_error` in your data, and its `worst_index`. |
+| `with_bits(bits)` | It makes the finest codec that fits. Directions need at least 3 bits, and rotations need 6. |
+| `with_tolerance(error)` | It makes the codec with the fewest bits whose `max_error()` is within that. |
+| `encode(value)` | It returns the closest code. The value is scaled to unit length, or to a sum of one, for you. |
+| `decode(code)` | It returns the value. It fails for a spare code, which is one from `code_count()` up that no encoder writes. |
+| `decode_lossy(code)` | It returns a valid value for any number, by wrapping it around `code_count()`. |
+| `bits()`, `code_count()` | They return the width of a code, which can be under the budget, and how many codes are in use. |
+| `max_error()` | It returns a bound on the error of any value. |
+| `error(value)` | It says how far off one value comes back. |
+| `report(values)` | It finds the `worst_error` in your data, and its `worst_index`. |
 
 `ProportionCodec` also has `with_total(parts, total)`, `parts()`, `total()`, and `encode_shares` for
 whole shares that already add up. Divide a share by `total()` to get a fraction. A small weight can
@@ -61,6 +117,8 @@ value is within 0,** so the direction (1, 2, 3) needs a tolerance such as 1e-15.
 the wrong length. A code doesn't say which codec wrote it, so use a pack, or keep `bits()` with your
 data, or for proportions `parts()` and `total()`.
 
+This table shows what each budget gives you.
+
 | Bits | A direction is within | A rotation is within | Four parts share a total of |
 |-:|-:|-:|-:|
 | 16 | 0.64° | 8.3° | 71 |
@@ -75,9 +133,9 @@ and reuse it, since one for proportions may build a table.
 
 ## Keeping small weights
 
-Pass `keep_small_weights: true` to `ProportionCodec`'s `with_bits`, `with_total` or `with_tolerance`.
-Then every weight above zero, however tiny, gets a share of at least 1, and a zero still gets 0.
-`keeps_small_weights()` says whether a codec does that.
+Pass `keep_small_weights: true` to `ProportionCodec`'s `with_bits`, `with_total` or
+`with_tolerance`. Then every weight above zero, however tiny, gets a share of at least 1, and a zero
+still gets 0. `keeps_small_weights()` says whether a codec does that.
 
 ```stet
 import local/packed_units { ProportionCodec }
@@ -111,6 +169,8 @@ to encode.
 
 ## Packs
 
+A pack is a whole list of codes, in bytes that say how to read them.
+
 ```stet
 import vectors { vec3 }
 import local/packed_units { DirectionPack }
@@ -125,17 +185,17 @@ fn main() {
 }
 ```
 
-`DirectionPack`, `RotationPack` and `ProportionPack` all have these.
+`DirectionPack`, `RotationPack` and `ProportionPack` all have the calls below.
 
-| Call | What it gives |
+| Call | What it does |
 |-|-|
-| `write(codec, values)` | The bytes. Each item gets the code that `encode` gives it. |
-| `write_within(values, error)` | The bytes, with the smallest budget whose `report` on these values is within that. For proportions, the number of parts comes first. |
-| `open(bytes)` | An opened pack, which keeps a copy of the bytes. |
-| `open_lossy(bytes)` | The same, but a spare code wraps around, as in `decode_lossy`. |
-| `codec()`, `count()` | The codec, and the number of items. |
-| `code_at(index)`, `value_at(index)` | One item, without decoding the others. An index outside the list is a `BadIndex`. |
-| `values()` | Every item. Proportions come back as whole shares. |
+| `write(codec, values)` | It returns the bytes. Each item gets the code that `encode` gives it. |
+| `write_within(values, error)` | It packs with the smallest budget whose `report` on these values is within that. For proportions, the number of parts comes first. |
+| `open(bytes)` | It returns an opened pack, which keeps a copy of the bytes. |
+| `open_lossy(bytes)` | It does the same, but a spare code wraps around, as in `decode_lossy`. |
+| `codec()`, `count()` | They return the codec, and the number of items. |
+| `code_at(index)`, `value_at(index)` | They read one item, without decoding the others. An index outside the list is a `BadIndex`. |
+| `values()` | It decodes every item. Proportions come back as whole shares. |
 
 `PackKind.of_bytes(bytes)` says which kind to open them as: `directions`, `rotations` or
 `proportions`.
@@ -175,13 +235,13 @@ or decoding the items one by one.
 
 This is a saved format, and won't change.
 
-1. One byte for the kind: 1 for directions, 2 for rotations, 3 for proportions.
-2. For directions and rotations, the codec's width. That's its `bits()`, and not the budget that it
-   was made with. For proportions, the number of parts and then the total. Their width isn't
+1. The first byte is the kind: 1 for directions, 2 for rotations or 3 for proportions.
+2. Directions and rotations then have the codec's width. That's its `bits()`, and not the budget
+   that it was made with. Proportions have the number of parts and then the total. Their width isn't
    written: it's the fewest bits that hold C(total + parts - 1, parts - 1) codes, so 0 for one part.
-3. The count of items, from 0 to 2^56.
-4. The items' codes in order, each in exactly the width, with no gaps. A code's lowest bit comes
-   first, and each byte is filled from its lowest bit. Zero bits fill out the last byte.
+3. Next comes the count of items, which is from 0 to 2^56.
+4. The items' codes follow in order, each in exactly the width, with no gaps. A code's lowest bit
+   comes first, and each byte is filled from its lowest bit. Zero bits fill out the last byte.
 
 Each number in 2 and 3 is written seven bits to a byte, lowest first, in as few bytes as possible,
 with the top bit set on all but its last byte. So 3 is `03`, and 200 is `C8 01`.
@@ -204,6 +264,14 @@ finds the nearest point, and scales it back (codecs/). Lists of codes become byt
   the total. The top 60 bits of the weights nearly always settle that, and big integers take over
   where the rest could matter. To keep a weight that this loses, a unit is taken from the share
   that's furthest over its exact part, of those that have one to spare.
+
+Those three folders all follow one plan. A module such as codecs/rotation.stet has the code that
+runs, with each function's claims at its top. codecs/specs/rotation.stet defines the terms that
+those claims use, and states the rules about several calls, such as that q and -q share a code.
+codecs/proofs/rotation.stet has the lemmas, which you can skip unless a proof fails.
+
+`stet prove --thorough` proves the claims. `stet test --thorough --scripts` runs the tests, and the
+scripts in test/ that try the package at full size.
 
 ## What's proved
 
@@ -266,9 +334,9 @@ back within a tolerance.**
 - Codes keep their meaning from one version to the next. tests/format.tests pins each budget's grid,
   about a hundred codes of each, and the codes that some fixed values get. For proportions, it tries
   six lengths of list.
-- No other code, in the cell or outside it, is closer to the direction or the rotation that you gave,
-  beyond float rounding. This is compared with every code at some budgets up to 16 bits, and with
-  nearby codes up to 64, where none may be closer by over 1e-14 radians.
+- No other code, in the cell or outside it, is closer to the direction or the rotation that you
+  gave, beyond float rounding. This is compared with every code at some budgets up to 16 bits, and
+  with nearby codes up to 64, where none may be closer by over 1e-14 radians.
 - If two codes are equally close to a direction or a rotation, `encode` picks the one that NOTES.md
   says. That's proved of the search among a cell's corners, but not of the code that calls it.
 - Passing a decoded value to `encode` gives its code again. So writing an opened pack's `values()`
@@ -281,14 +349,15 @@ back within a tolerance.**
   couldn't rank. An angle is right to within 1e-14, and if a component is lost, to within a
   hundredth of itself plus 5e-324. A fraction is the nearest float, though below 1e-307 it can be
   the next one.
+- A decoded rotation is the form whose largest component is positive.
 - `decode_lossy` agrees with `decode` on the codes that are in use.
 - A refusal gives the right reason, as does a pack's, and a refused tolerance gives the finest one
   on offer.
 - A codec of any size is made or refused quickly. A pack is opened or refused quickly, however large
   a count or a number of parts its header gives.
 - `open_lossy` wraps spare codes as `decode_lossy` does, and refuses all else that `open` does.
-- `write_within` agrees with a `report` at every budget, and refuses a bad item before a bad
-  tolerance.
+- `write_within` agrees with a `report` at every budget. It names the first bad item, and refuses
+  that before a bad tolerance.
 - `write_within` works out no more errors than five reports would, on lists in which up to a
   hundredth of the items are detailed, and the rest lie along an axis or have just one weight above
   zero.
