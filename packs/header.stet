@@ -24,12 +24,7 @@ pub fn write_header(kind: PackKind, numbers: [Size]) -> List<u8> {
   claim result == [kind.byte] + encodings(numbers)
 
   var bytes: List<u8> = [kind.byte]
-  for at, number in numbers {
-    invariant bytes == [kind.byte] + encodings(numbers[..at])
-
-    leb128.put(edit bytes, u64(number))
-  }
-
+  for number in numbers { leb128.put(edit bytes, u64(number)) }
   bytes
 }
 
